@@ -42,6 +42,7 @@ pub fn Amendment.is_empty(self) -> Bool { @amount is none and @details.is_empty(
 pub fn compare(before: Payment, after: Payment) -> Amendment {
   claim result.describes(before, after)
   claim result.is_empty() == (before == after)
+  claim result.amount_difference() == after.amount.units - before.amount.units
 
   var details = Map<Text, Change<Text?>>()
   for column, value in after.details {

@@ -1,0 +1,34 @@
+import ./money { Amount }
+
+fn batch(rows: [(Str, Amount, Str)]) -> Payments {
+  Map.of(
+    rows,
+    ((key, amount, payee)) => (
+      copy key,
+      Payment { amount, details: Map.of_pairs([("payee", payee)]) },
+    ),
+  )
+}
+
+test "each payment lands in its class, and the classes explain the total" {
+  diff = compare(
+    batch([("kept", 1, "Ann"), ("gone", 20, "Bo"), ("raised", 300, "Cy"), ("moved", 7, "Di")]),
+    batch([("moved", 7, "Ed"), ("new", 4000, "Flo"), ("raised", 300.5, "Cy"), ("kept", 1, "Ann")]),
+  )
+  expect diff.added.keys() == ["new"] and diff.removed.keys() == ["gone"]
+  expect diff.amended.keys() == ["moved", "raised"] and diff.unchanged.keys() == ["kept"]
+  expect diff.total == Change<Cents> { before: 32_800, after: 430_850 }
+  expect diff.count == Change<Size> { before: 4, after: 4 }
+  expect diff.amended_difference() == 50
+}
+
+test "against an empty revision, everything is added or removed" {
+  payments = batch([("a", 1, "Ann"), ("b", -1, "Bo")])
+  expect compare(Map(), payments).added == payments
+  expect compare(payments, Map()).removed == payments
+}
+
+test "changes that cancel out in the total are still listed" {
+  diff = compare(batch([("a", 1, "Ann"), ("b", 2, "Bo")]), batch([("a", 2, "Ann"), ("b", 1, "Bo")]))
+  expect diff.amended.size == 2 and diff.amended_difference() == 0
+}
