@@ -1,0 +1,22 @@
+// The reasons for which a revision is rejected.
+import csv
+import ./quote
+
+pub type Problem =
+  | not_utf8
+  | not_csv(csv.ParseError)
+  | missing_column(name: Text)
+  | unnamed_column(line: Size)
+
+pub data Rejection { problems: List<Problem> } where not problems.is_empty()
+
+pub fn Rejection.of(take problem: Problem) -> Rejection { Rejection { problems: [problem] } }
+
+pub fn Problem.message(self) -> Text {
+  match self {
+    :not_utf8 => "the file isn't UTF-8 text"
+    :not_csv(error) => "the file isn't valid CSV: {error}"
+    :missing_column(name) => "there's no column named {quote.if_needed(name)}"
+    :unnamed_column(line) => "line {line} has a value in a column with no name"
+  }
+}
