@@ -3,6 +3,9 @@ import csv
 import ./quote
 
 pub type Problem =
+  | repeated_key(key: Text, lines: List<Size>)
+  | missing_key(line: Size)
+  | bad_amount(line: Size, amount: Text)
   | not_utf8
   | not_csv(csv.ParseError)
   | missing_column(name: Text)
@@ -14,6 +17,11 @@ pub fn Rejection.of(take problem: Problem) -> Rejection { Rejection { problems: 
 
 pub fn Problem.message(self) -> Text {
   match self {
+    :repeated_key(key, lines) =>
+      "key {quote.if_needed(key)} is repeated, on lines {lines.map(line => "{line}").join(", ")}"
+    :missing_key(line) => "line {line} has no key"
+    :bad_amount(line, amount) =>
+      "line {line} has {quote.always(amount)} where an amount such as 1250.00 belongs"
     :not_utf8 => "the file isn't UTF-8 text"
     :not_csv(error) => "the file isn't valid CSV: {error}"
     :missing_column(name) => "there's no column named {quote.if_needed(name)}"

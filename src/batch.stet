@@ -1,0 +1,91 @@
+// Turns a revision's rows into payments by key, or rejects the whole revision.
+import ./money
+import ./payment { Payment, Payments }
+import ./rejection { Problem, Rejection }
+import ./rows { Row }
+
+pub fn read(contents: [u8]) -> Payments { by_key(rows.read(contents)) }
+
+spec fn is_repeated(sent: [Row], key: Text) -> Bool {
+  not key.is_empty() and sent.count(row => row.key == key) > 1
+}
+
+spec fn names(problems: [Problem], key: Text) -> Bool {
+  any problem in problems { problem is :repeated_key(named, _) and named == key }
+}
+
+spec fn is_complete(row: Row) -> Bool {
+  not row.key.is_empty() and money.parse(row.amount) is not none
+}
+
+spec fn holds(payments: Payments, row: Row) -> Bool {
+  payments.get(row.key) is some(payment)
+    and money.parse(row.amount) == payment.amount
+    and identical(payment.details, row.details)
+}
+
+fn repeated_keys(sent: [Row]) -> List<Problem> {
+  claim every key: Text { names(result, key) == is_repeated(sent, key) }
+  claim result.is_empty() == every row in sent { not is_repeated(sent, row.key) }
+
+  var lines_by_key = Map<Text, List<Size>>()
+  for done, row in sent {
+    invariant every key: Text {
+      (lines_by_key.get(key)?.size else 0) == sent[..done].count(each => each.key == key)
+    }
+
+    lines_by_key.get_or_insert(row.key, []).push(row.line)
+  }
+
+  var problems = List<Problem>()
+  for key, lines in lines_by_key {
+    invariant every other: Text {
+      names(problems, other) == (is_repeated(sent, other) and not _rest.has(other))
+    }
+
+    invariant every problem in problems {
+      problem is :repeated_key(named, _) and is_repeated(sent, named)
+    }
+
+    if not key.is_empty() and lines.size > 1 { problems.push(:repeated_key(key, lines)) }
+  }
+
+  problems
+}
+
+// A rejection lists every problem, with the repeated keys first.
+fn by_key(sent: [Row]) -> Payments {
+  // Nothing but a repeated key or an incomplete row rejects a revision, and those always do.
+  claim succeeds == every row in sent { is_complete(row) and not is_repeated(sent, row.key) }
+  claim if fails Rejection(rejection) {
+    every key: Text { names(rejection.problems, key) == is_repeated(sent, key) }
+  }
+
+  // No payment is dropped, merged with another or made up.
+  claim if succeeds {
+    result.size == sent.size and every row in sent { holds(result, row) }
+  }
+
+  var problems = repeated_keys(sent), payments = Payments()
+  spec has_no_repeats = problems.is_empty()
+  for done, row in sent {
+    invariant problems.is_empty()
+      == (has_no_repeats and every each in sent[..done] { is_complete(each) })
+    invariant every key: Text { names(problems, key) == is_repeated(sent, key) }
+    invariant if problems.is_empty() {
+      payments.size == done and every each in sent[..done] { holds(payments, each) }
+    }
+
+    invariant every key, _ in payments { sent[..done].count(each => each.key == key) > 0 }
+
+    if row.key.is_empty() { problems.push(:missing_key(row.line)) }
+    if money.parse(row.amount) is some(amount) {
+      payments[row.key] = Payment { amount, details: row.details }
+    } else {
+      problems.push(:bad_amount(row.line, row.amount))
+    }
+  }
+
+  if not problems.is_empty() { fail Rejection { problems } }
+  payments
+}

@@ -1,0 +1,41 @@
+import tasks
+
+fn problems_in(contents: [u8]) -> List<Text> {
+  _ = read(contents) catch rejection { return rejection.problems.map(problem => problem.message()) }
+  []
+}
+
+test "payments are found by their keys" {
+  payments = read("key,amount,payee\nP2,10,Acme\np2,-0.5,\n")
+  expect payments["P2"] == Payment { amount: 10, details: Map.of_pairs([("payee", "Acme")]) }
+  expect payments["p2"] == Payment { amount: -0.5 }
+}
+
+test "a repeated key is rejected, even if the rows are the same or the key has spaces around it" {
+  again = each("P1,10", "P1,99", " P1 ,10", "\"P1\",10")
+  expect problems_in("key,amount\nP1,10\nP2,5\n{again}\n") == ["key P1 is repeated, on lines 2, 4"]
+}
+
+test "every problem is listed, and the repeated keys come first" {
+  expect problems_in("key,amount\n,1\nA,1.005\nB,1\nA,1\n,2\nB,\nB,1\n") == [
+    "key A is repeated, on lines 3, 5",
+    "key B is repeated, on lines 4, 7, 8",
+    "line 2 has no key",
+    `line 3 has "1.005" where an amount such as 1250.00 belongs`,
+    "line 6 has no key",
+    `line 7 has "" where an amount such as 1250.00 belongs`,
+  ]
+}
+
+test "a damaged file is read or rejected, and never crashes or hangs" (
+  position: u16,
+  new_byte: u8?,
+) {
+  var contents = copy "key,amount,payee,\r\nP1,-12.50,\"Müller, \"\"AG\"\"\",\r\nP2,3,,\n".bytes
+  index = Int(position) % contents.size
+  if new_byte is some(byte) { contents[index] = byte } else { contents.truncate(index) }
+  _ = tasks.isolated(
+    limits: tasks.Limits { cpu: :total(1s), memory: 1 << 28 },
+    () => problems_in(contents),
+  )
+}
