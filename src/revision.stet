@@ -1,0 +1,23 @@
+// A revision's file is named BATCH.rN.csv, as in payroll-2027-01.r2.csv.
+
+// `label` is the revision as its sender spelled it, such as r2 or r02. The number comes first, so
+// that revisions sort by it.
+pub data Revision { number: Int, label: Text }
+pub Revision is Ordered
+
+pub fn Revision.parse(label: Str) -> Revision? {
+  digits = try label.strip_prefix("r")
+  Revision { number: try Int.of(try digits.parse_digits(10)), label }
+}
+
+pub data FileName { batch: Text, revision: Revision }
+pub FileName is Ordered
+
+// Returns none for a hidden name too, so a batch is never called . or .., and can name a folder.
+pub fn FileName.parse(name: Str) -> FileName? {
+  if name.starts_with(".") { return none }
+  (batch, label) = (try name.strip_suffix(".csv")).cut_last('.')
+  FileName { batch, revision: try Revision.parse(try label) }
+}
+
+pub fn FileName.spelled(self) -> Text { "{@batch}.{@revision.label}.csv" }
