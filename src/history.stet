@@ -1,0 +1,67 @@
+// The revisions of one batch that have been handled. Each has a folder, named as in
+// 0002-r2-accepted. Those names are the only record of which revision is the baseline, so the
+// baseline can't disagree with the reports.
+import ./revision { Revision }
+
+pub type Outcome = accepted | rejected
+
+// `position` counts from 1, in the order that the revisions were handled.
+pub data Entry { position: Size, revision: Revision, outcome: Outcome }
+
+pub fn Entry.folder_name(self) -> Text {
+  "{@position.zero_pad(4)}-{@revision.label}-{@outcome.name}"
+}
+
+fn Entry.parse(name: Str) -> Entry? {
+  [position, label, outcome] = name.split('-').list() else return none
+  entry = Entry {
+    position: try Size.of(try position.parse_digits(10)),
+    revision: try Revision.parse(label),
+    outcome: try Outcome.from_name(outcome),
+  }
+
+  if entry.folder_name() == name { entry } else { none }
+}
+
+// A folder was removed or copied, so the baseline isn't known.
+pub data Broken { position: Size }
+
+Broken is Shown {
+  fn text(self) -> LogLine {
+    "the batch's reports are out of sequence at number {@position}"
+  }
+}
+
+pub type History { pub readonly entries: List<Entry> }
+
+// Other names are skipped, so that people can keep their own files beside the reports.
+pub fn History.from_names(names: [Text]) -> History {
+  entries = names.filter_map(name => Entry.parse(name)).sorted_by(entry => entry.position)
+  for index, entry in entries {
+    if entry.position != index + 1 { fail Broken { position: index + 1 } }
+  }
+
+  History { entries }
+}
+
+pub fn History.baseline(self) -> Entry? {
+  // The baseline is the last accepted revision, however many were rejected after it.
+  claim (result is none) == every entry in @entries { entry.outcome == :rejected }
+  claim if result is some(baseline) {
+    baseline.outcome == :accepted and any index in 0..@entries.size {
+      @entries[index] == baseline
+        and every later in @entries[index + 1..] { later.outcome == :rejected }
+    }
+  }
+
+  @entries.last_where(entry => entry.outcome == :accepted)
+}
+
+// Returns the latest time that this revision was handled.
+pub fn History.latest(self, wanted: Revision) -> Entry? {
+  @entries.last_where(entry => entry.revision == wanted)
+}
+
+pub fn History.next_entry(self, take handled: Revision, outcome: Outcome) -> Entry {
+  Entry { position: @entries.size + 1, revision: handled, outcome }
+}
