@@ -10,6 +10,7 @@ pub type Problem =
   | not_csv(csv.ParseError)
   | missing_column(name: Text)
   | unnamed_column(line: Size)
+  | superseded(by_revision: Int)
 
 pub data Rejection { problems: List<Problem> } where not problems.is_empty()
 
@@ -26,5 +27,6 @@ pub fn Problem.message(self) -> Text {
     :not_csv(error) => "the file isn't valid CSV: {error}"
     :missing_column(name) => "there's no column named {quote.if_needed(name)}"
     :unnamed_column(line) => "line {line} has a value in a column with no name"
+    :superseded(later) => "the later revision {later} has already been accepted"
   }
 }

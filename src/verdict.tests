@@ -1,0 +1,41 @@
+import ./revision { Revision }
+
+// Returns the report on a revision of a batch whose baseline is revision 2.
+fn report_on(number: Int, contents: Str) -> Text {
+  entry = Entry { position: 1, revision: Revision { number: 2, label: "r2" }, outcome: :accepted }
+  name = FileName { batch: "rent", revision: Revision { number, label: "r{number}" } }
+  baseline = Baseline { entry, payments: batch.read("key,amount\nA,1\n") }
+  judge(number, contents, baseline).report(name, entry)
+}
+
+test "a first revision has nothing but added payments" {
+  expect judge(7, "key,amount\nA,1\n", none) is :accepted(changes) and changes.added.keys() == ["A"]
+}
+
+test "a revision with the baseline's number or a later one is compared with it" {
+  number = each(2, 3, 100)
+  expect report_on(number, "key,amount\nA,3\n").lines()[..5] == [
+    "Batch rent, revision {number}: accepted",
+    "Compared with: revision 2 (0001-r2-accepted)",
+    "",
+    "Payments: 1 -> 1 (0)",
+    "Total: 1.00 -> 3.00 (+2.00)",
+  ]
+}
+
+test "a repeated key is named, whatever the revision's number" {
+  number = each(1, 2, 3)
+  expect report_on(number, "key,amount\nA,1\nB,2\nA,1\n") == """
+    Batch rent, revision {number}: rejected
+    The baseline stays: revision 2 (0001-r2-accepted)
+
+    Problems:
+      key A is repeated, on lines 2, 4
+
+    """
+}
+
+test "a revision that arrives after a later one is rejected" {
+  expect report_on(1, "key,amount\nA,3\n")
+    .ends_with("Problems:\n  the later revision 2 has already been accepted\n")
+}
