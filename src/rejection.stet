@@ -30,3 +30,14 @@ pub fn Problem.message(self) -> Text {
     :superseded(later) => "the later revision {later} has already been accepted"
   }
 }
+
+// One line for the log. The report has the whole list.
+pub fn Rejection.summary(self) -> Text {
+  first = @problems[0].message()
+  others = @problems.size - 1
+  if others == 0 {
+    first
+  } else {
+    "{first} (and {others.with_noun("more problem", "more problems")})"
+  }
+}

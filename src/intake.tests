@@ -1,0 +1,70 @@
+import io
+import system { FakeDisk, FakeLog }
+
+with Fs, Disk, FileInfo, FileControl = FakeDisk.new(), Log = FakeLog.new()
+
+fn send(file: Str, rows: Str) {
+  name = FileName.parse(file) else panic("the test's name is valid")
+  handle(Archive { top: "out" }, name, "key,amount\n{rows}")
+}
+
+fn entries() -> Text { io.list_names("out/rent").join(" ") }
+fn report_in(folder: Str) -> Text { io.read_text("out/rent/{folder}/report.txt") }
+
+test "a rejected revision is logged, and the next is compared with the last accepted one" {
+  send("rent.r1.csv", "A,1\nB,2\n")
+  send("rent.r2.csv", "A,50\nA,60\nC,x\n")
+  send("rent.r3.csv", "A,5\n")
+  expect entries() == "0001-r1-accepted 0002-r2-rejected 0003-r3-accepted"
+  expect report_in("0003-r3-accepted").contains("amount: 1.00 -> 5.00 (+4.00)")
+  expect Log.lines == [
+    `info: accepted batch="rent" revision=1 report="0001-r1-accepted" reason="2 added, 0 removed, 0 amended, 0 unchanged, total +3.00"`,
+    `warn: rejected batch="rent" revision=2 report="0002-r2-rejected" reason="key A is repeated, on lines 2, 3 (and 1 more problem)"`,
+    `info: accepted batch="rent" revision=3 report="0003-r3-accepted" reason="0 added, 1 removed, 1 amended, 0 unchanged, total +2.00"`,
+  ]
+}
+
+test "each batch has its own baseline" {
+  send("payroll.r5.csv", "A,100\n")
+  send("rent.r1.csv", "A,1\n")
+  expect report_in("0001-r1-accepted").contains("Total: 0.00 -> 1.00")
+}
+
+test "a file is handled again only if it has changed" {
+  for _ in 0..2 {
+    send("rent.r1.csv", "A,1\n")
+    send("rent.r2.csv", "A,2\nA,2\n")
+  }
+
+  for rows in ["A,2\n", "A,2\n", "A,3\n", "A,2\n"] { send("rent.r2.csv", rows) }
+  expect entries()
+    == "0001-r1-accepted 0002-r2-rejected 0003-r2-accepted 0004-r2-accepted 0005-r2-accepted"
+}
+
+test "a damaged or missing baseline isn't taken for an empty one" {
+  send("rent.r1.csv", "A,1\n")
+  io.save("out/rent/0001-r1-accepted/revision.csv", "")
+  expect send("rent.r2.csv", "A,2\n") fails DamagedBaseline { .. }
+  io.remove("out/rent/0001-r1-accepted/revision.csv")
+  expect send("rent.r2.csv", "A,2\n") fails io.Error { reason: :missing, .. }
+  expect entries() == "0001-r1-accepted"
+}
+
+test "whenever the power fails, a revision ends up with one whole report" {
+  send("rent.r1.csv", "A,1\n")
+  Disk.power_loss_after = each(0..30)
+  was_saved = {
+    send("rent.r2.csv", "A,2\n")
+    true
+  } catch _ {
+    false
+  }
+
+  Disk.restart(each(0..10))
+  if not was_saved { send("rent.r2.csv", "A,2\n") }
+
+  expect entries() == "0001-r1-accepted 0002-r2-accepted"
+  expect report_in("0002-r2-accepted")
+    .ends_with("1.00 -> 2.00 (+1.00)\n\nUnchanged: 0 payments (0.00)\n")
+  expect io.read_text("out/rent/0002-r2-accepted/revision.csv") == "key,amount\nA,2\n"
+}
