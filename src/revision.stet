@@ -13,9 +13,9 @@ pub fn Revision.parse(label: Str) -> Revision? {
 pub data FileName { batch: Text, revision: Revision }
 pub FileName is Ordered
 
-// Returns none for a hidden name too, so a batch is never called . or .., and can name a folder.
+// Returns none for a hidden name or a path, so a batch's name is always safe to give a folder.
 pub fn FileName.parse(name: Str) -> FileName? {
-  if name.starts_with(".") { return none }
+  if name.starts_with(".") or name.has('/') { return none }
   (batch, label) = (try name.strip_suffix(".csv")).cut_last('.')
   FileName { batch, revision: try Revision.parse(try label) }
 }

@@ -9,6 +9,7 @@ test "other names aren't revisions" {
     "r1.csv",
     ".r1.csv",
     "...r1.csv",
+    "unit/a.r1.csv",
     "a.r.csv",
     "a.r-1.csv",
     "a.r+1.csv",
@@ -21,7 +22,7 @@ test "other names aren't revisions" {
 }
 
 test "a name is spelled as it arrived" (batch: Text, number: u16) {
-  name = "a{batch}.r0{number}.csv"
+  name = "a{batch.replace("/", "-")}.r0{number}.csv"
   expect FileName.parse(name)?.spelled() == name
 }
 

@@ -1,0 +1,127 @@
+// The event loop, which watches the drop folder and hands on each revision once it has landed.
+import error
+import file_watch { TreeWatch }
+import io
+import logging
+import system
+import tasks
+import unix
+import ./archive { Archive }
+import ./arrivals { Arrivals, State }
+import ./intake
+import ./revision { FileName }
+
+// Long enough to collect the changes that are already queued. A limit of zero wouldn't look.
+const glance = 1ms
+
+// The drop folder is kept as a path, because its removal would go unnoticed while it's open.
+type Watcher { drop: Path, reports: Archive, watch: TreeWatch, arrivals: Arrivals }
+
+// Runs until the program is stopped, and fails if the drop folder can no longer be watched.
+pub fn run(drop: Path, reports: Archive, settle: Duration) {
+  // The watch starts before the listing, so that no file can land unseen between the two.
+  var watcher = Watcher {
+    drop,
+    reports,
+    watch: file_watch.watch_tree(drop, []),
+    arrivals: Arrivals.new(settle),
+  }
+
+  watcher.note_every_file()
+  logging.info("watching", [("folder", "{drop.display()}")])
+
+  while not tasks.is_canceled() {
+    watcher.wait_for_changes(watcher.time_to_next_turn())
+    for (name, state) in watcher.arrivals.take_due(Clock.monotonic()) {
+      watcher.take_turn(name, state)
+    }
+  }
+}
+
+fn Watcher.time_to_next_turn(self) -> Duration {
+  due = @arrivals.next_due() else return forever
+  max(due - Clock.monotonic(), glance)
+}
+
+fn Watcher.wait_for_changes(edit self, limit: Duration) {
+  changes = tasks.limit_waits(limit, () => @watch.next()) else return
+  for change in changes { @note_change(change) }
+}
+
+fn Watcher.note_change(edit self, change: unix.Change) {
+  file = system.decode_file_name(change.name)
+  if change.kind is :watch_ended { fail error.other("the drop folder was removed or moved") }
+  if change.kind is :events_lost { return @note_every_file() }
+  name = FileName.parse(file) else {
+    if change.kind is :closed_after_write | :moved_here { warn_of_stray(file) }
+    return
+  }
+
+  now = Clock.monotonic()
+  match change.kind {
+    :written => @arrivals.put(name, :writing, now)
+    // A file that's linked into the folder is only reported as created.
+    :closed_after_write | :moved_here | :created => @arrivals.put(name, :landed, now)
+    // The file may have become readable.
+    :metadata_changed => if not @arrivals.has(name) { @arrivals.put(name, :landed, now) }
+    :removed | :moved_away => @arrivals.forget(name)
+    :unreadable | :watch_ended | :events_lost => {}
+  }
+}
+
+fn Watcher.note_every_file(edit self) {
+  now = Clock.monotonic()
+  for file in io.list_names(@drop) {
+    if FileName.parse(file) is some(name) {
+      @arrivals.put(name, :landed, now)
+    } else {
+      warn_of_stray(file)
+    }
+  }
+}
+
+// A failure here belongs to one file or one batch, so the others go on.
+fn Watcher.take_turn(edit self, name: FileName, state: State) {
+  // The turns before this one took time, in which the file may have started to change again.
+  @wait_for_changes(glance)
+  if @arrivals.has(name) or @arrivals.hold_for_earlier(name, state) { return }
+
+  @handle(name, state) catch e {
+    logging.error("failed, and will try again", [("file", "{name.spelled()}"), ("reason", "{e}")])
+    @arrivals.put(name, :failed, Clock.monotonic())
+  }
+}
+
+fn Watcher.handle(edit self, name: FileName, state: State) {
+  file = name.spelled()
+  folder = io.Folder.open_to_read(@drop)
+
+  // Linux only says whether a file is open to its owner or to root. Others have to go by the watch.
+  if folder.is_open_for_writing(file) else state.may_be_open {
+    logging.warn("waiting for the sender to close the file", [("file", "{file}")])
+    return @arrivals.put(name, :stalled, Clock.monotonic())
+  }
+
+  // Reading through a Folder refuses links and pipes, which a sender could plant.
+  contents = folder.read(file) catch e {
+    if e.reason is :missing { return }
+    if e.reason is :link | :is_folder | :not_file | :denied {
+      return warn_of_ignored(file, "{e.reason}")
+    }
+
+    fail e
+  }
+
+  // A sender may have created the file, and have yet to write to it.
+  if contents.is_empty() { return warn_of_ignored(file, "it's empty") }
+  intake.handle(@reports, name, contents)
+}
+
+// A hidden name is how a sender says that a file isn't ready, so that needs no warning.
+fn warn_of_stray(file: Str) {
+  if not file.starts_with(".") { warn_of_ignored(file, "its name isn't BATCH.rN.csv") }
+}
+
+fn warn_of_ignored(file: Str, reason: Str) {
+  logging.warn("ignored", [("file", "{file}"), ("reason", "{reason}")])
+}
