@@ -1,6 +1,8 @@
 // These tests run the real main on a simulated machine.
+import tasks
 import server/scenarios {
-  CommandResult, HostProcess, read_file, run_command, start_command, wait, write_file,
+  CommandResult, HostProcess, main_host, power_loss, read_file, run_command, set_disk_fault,
+  start_command, wait, write_file,
 }
 
 fn with_drop_folder(scene: fn()) {
@@ -81,5 +83,81 @@ test "it refuses to start where it can't work" with scenarios {
     _ = start_differ()
     expect run_command("drop out")
       == CommandResult { exit_code: 1, stderr: "batchdiff: another batchdiff is using REPORTS\n" }
+  })
+}
+
+test "units that send at the same time each get their own reports, in order" with scenarios {
+  with_drop_folder(() => {
+    _ = start_differ()
+    _ = tasks.map_index(3, unit => {
+      for number in [3, 1, 2] {
+        send("unit{unit}.r{number}.csv", "A,{unit + 1}{number}\n")
+        _ = tasks.sleep(100ms * (unit + 1))
+      }
+    })
+
+    wait(5s)
+    for unit in 0..3 {
+      expect total_in("unit{unit}/0003-r3-accepted")
+        == "Total: {unit + 1}2.00 -> {unit + 1}3.00 (+1.00)"
+    }
+  })
+}
+
+test "after a full disk, it catches up in order" with scenarios {
+  with_drop_folder(() => {
+    differ = start_differ()
+    send("rent.r1.csv", "A,1\n")
+    set_disk_fault(:full)
+    wait(10s)
+    expect differ.stderr().contains(`error: failed, and will try again file="rent.r1.csv"`)
+
+    set_disk_fault(:ok)
+    send("rent.r2.csv", "A,3\n")
+    wait(1m)
+    expect total_in("rent/0002-r2-accepted") == "Total: 1.00 -> 3.00 (+2.00)"
+  })
+}
+
+test "a batch with a damaged history doesn't stop the others" with scenarios {
+  with_drop_folder(() => {
+    write_file("out/rent/0002-r2-accepted/revision.csv", "key,amount\n")
+    differ = start_differ()
+    for file in ["rent.r3.csv", "tax.r1.csv"] { send(file, "A,1\n") }
+    wait(3s)
+    expect differ.stderr().contains("the batch's reports are out of sequence at number 1")
+    expect total_in("tax/0001-r1-accepted") == "Total: 0.00 -> 1.00 (+1.00)"
+  })
+}
+
+fn saved_reports() -> List<Text> {
+  main_host()
+    .edit_disk(disk => disk.files.keys())
+    .filter(path => path.starts_with("out/rent/") and path.ends_with("/report.txt"))
+    .sorted()
+}
+
+test "whatever fails, each revision gets one report, against the right baseline" with scenarios {
+  files: List<(Str, [u8])> = [
+    ("drop/rent.r1.csv", "key,amount\nA,1\n"),
+    ("drop/rent.r2.csv", "key,amount\nA,7\nA,8\n"),
+    ("drop/rent.r3.csv", "key,amount\nA,3\n"),
+  ]
+
+  scenarios.run(main, autostart: false, files: files, () => {
+    simulate(() => {
+      _ = start_differ()
+      wait(5s)
+    })
+
+    power_loss()
+    _ = start_differ()
+    wait(5s)
+    expect saved_reports() == [
+      "out/rent/0001-r1-accepted/report.txt",
+      "out/rent/0002-r2-rejected/report.txt",
+      "out/rent/0003-r3-accepted/report.txt",
+    ]
+    expect total_in("rent/0003-r3-accepted") == "Total: 1.00 -> 3.00 (+2.00)"
   })
 }

@@ -1,0 +1,68 @@
+// These tests script what the system reports, for cases that a scene can't cause.
+import file_details
+import system { Disks, FakeDisk, FakeLog }
+import unix { FakeWatch }
+
+fn disk_with_drop_folder() -> FakeDisk {
+  var disk = FakeDisk.new()
+  disk.files["drop/.keep"] = []
+  disk
+}
+
+with Fs, Disk, Disks, FileInfo, FileControl = disk_with_drop_folder(),
+  Watch = FakeWatch.new(),
+  Log = FakeLog.new()
+
+// Runs the watcher, and starts the scene once it has listed the drop folder.
+fn while_watching(scene: concurrent fn()) {
+  tasks.cancel_when(
+    () => run("drop", Archive { top: "out" }, 2s) catch e { panic("the watcher failed: {e}") },
+    () => {
+      _ = tasks.sleep(1s)
+      scene()
+    },
+  )
+}
+
+// The watch isn't told of this.
+fn plant(file: Str) { Fs.files["drop/{file}"] = copy "key,amount\nA,1\n".bytes }
+
+fn set_mode(file: Str, mode: Int) {
+  file_details.chmod("drop/{file}", mode) catch e { panic("chmod failed: {e}") }
+}
+
+fn accepted_after(time: Duration) -> Int {
+  _ = tasks.sleep(time)
+  Log.lines.count(line => line.starts_with("info: accepted"))
+}
+
+test "when changes were missed, the whole folder is looked at again" {
+  while_watching(() => {
+    plant("rent.r1.csv")
+    expect accepted_after(10s) == 0
+    Watch.emit(-1, :events_lost, false, 0, "")
+    expect accepted_after(10s) == 1
+  })
+}
+
+test "another user's file isn't read until its close is reported" {
+  while_watching(() => {
+    plant("rent.r1.csv")
+    FileInfo.has_writer_in.answer_next(:unknown)
+    Watch.after(0s, :written, "drop/rent.r1.csv")
+    expect accepted_after(30s) == 0
+    Watch.after(0s, :closed_after_write, "drop/rent.r1.csv")
+    expect accepted_after(10s) == 1
+  })
+}
+
+test "a file that can't be read is picked up when its mode is mended" {
+  while_watching(() => {
+    plant("rent.r1.csv")
+    set_mode("rent.r1.csv", 0)
+    expect accepted_after(10s) == 0
+    expect Log.lines.last() == `warn: ignored file="rent.r1.csv" reason="access is denied"`
+    set_mode("rent.r1.csv", 0o644)
+    expect accepted_after(10s) == 1
+  })
+}
