@@ -23,3 +23,30 @@ SPEC.md is a brief, so these were decided without the owner.
    field that differs is left out.
 6. Each revision gets one report, and the baseline never moves without one, whenever the differ is
    stopped or the power fails.
+
+## Other rules
+- A batch's first accepted revision is compared with an empty one, so all its payments are added.
+- A file with a header and no rows is accepted, and removes every payment. Blank rows are skipped.
+- Revision numbers may skip and may have leading zeros. Revisions that land together are handled in
+  the order of their numbers.
+- A file whose bytes are the same as when its name was last handled gets no new report.
+- Keys and amounts lose the spaces around them. Column names lose those too, and ignore case.
+  Otherwise keys, batch names and cells are compared exactly.
+- Amounts are compared as numbers, so 10 is 10.00. One is rejected if it has a fraction of a cent, a
+  thousands separator or an exponent, or doesn't fit in 64 bits of cents.
+- A column that a revision lacks counts as empty cells, and the order of rows and columns is ignored.
+- A rejection lists every repeated key, missing key and bad amount. But a file is rejected for that
+  one reason if it isn't UTF-8 or valid CSV, lacks `key` or `amount`, or has a value in a column with
+  no name. The log has the first reason and the number of others.
+- A report lists each class in the order of its keys. It shows a control character, an unusual space
+  or a common invisible character as an escape, such as `\u{a0}`.
+- An empty or unreadable file, a link, a pipe, a subfolder's files and a file with another kind of
+  name get a warning in the log and no report. A name that starts with a dot gets neither.
+- A file that's left open gets a warning each minute, and later revisions go ahead without it.
+- Linux only tells root and a file's owner whether it's open. So another user's upload that began
+  before the differ started, and pauses for the settle time, may be read in part. It gets another
+  report when it's complete.
+- If a report can't be saved, or a batch's baseline is unreadable or its folders are out of sequence,
+  that's logged and tried again each minute. The batch's later revisions wait, and other batches go
+  on.
+- Neither folder may be inside the other, and only one differ may use a folder of reports.
