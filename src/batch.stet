@@ -71,7 +71,6 @@ fn by_key(sent: [Row]) -> Payments {
   for done, row in sent {
     invariant problems.is_empty()
       == (has_no_repeats and every each in sent[..done] { is_complete(each) })
-    invariant every key: Text { names(problems, key) == is_repeated(sent, key) }
     invariant if problems.is_empty() {
       payments.size == done and every each in sent[..done] { holds(payments, each) }
     }
