@@ -4,18 +4,36 @@ import ./payment { Payment, Payments }
 import ./rejection { Problem, Rejection }
 import ./rows { Row }
 
-pub fn read(contents: [u8]) -> Payments { by_key(rows.read(contents)) }
+pub fn read(contents: [u8]) -> Payments {
+  claim if rows.read(contents) fails _ { fails }
+  claim if rows.read(contents) returns sent {
+    succeeds == is_acceptable(sent)
+      and (if succeeds { are_payments_of(result, sent) })
+      and (if fails Rejection(rejection) { names_repeats(rejection.problems, sent) })
+  }
 
-spec fn is_repeated(sent: [Row], key: Text) -> Bool {
+  by_key(rows.read(contents))
+}
+
+pub spec fn is_repeated(sent: [Row], key: Text) -> Bool {
   not key.is_empty() and sent.count(row => row.key == key) > 1
 }
 
-spec fn names(problems: [Problem], key: Text) -> Bool {
+pub spec fn names(problems: [Problem], key: Text) -> Bool {
   any problem in problems { problem is :repeated_key(named, _) and named == key }
+}
+
+pub spec fn names_repeats(problems: [Problem], sent: [Row]) -> Bool {
+  every key: Text { names(problems, key) == is_repeated(sent, key) }
 }
 
 spec fn is_complete(row: Row) -> Bool {
   not row.key.is_empty() and money.parse(row.amount) is not none
+}
+
+// Nothing in the rows but a repeated key or an incomplete row rejects them, and those always do.
+pub spec fn is_acceptable(sent: [Row]) -> Bool {
+  every row in sent { is_complete(row) and not is_repeated(sent, row.key) }
 }
 
 spec fn holds(payments: Payments, row: Row) -> Bool {
@@ -23,6 +41,16 @@ spec fn holds(payments: Payments, row: Row) -> Bool {
     and money.parse(row.amount) == payment.amount
     and identical(payment.details, row.details)
 }
+
+// No payment is dropped, merged with another or made up.
+pub spec fn are_payments_of(payments: Payments, sent: [Row]) -> Bool {
+  payments.size == sent.size
+    and (every row in sent { holds(payments, row) })
+    and (every key, _ in payments { sent.count(row => row.key == key) > 0 })
+    and payments.values().sum(each => each.amount.units) == total_of(sent)
+}
+
+pub spec fn total_of(sent: [Row]) -> Int { sent.sum(row => money.parse(row.amount)?.units else 0) }
 
 fn repeated_keys(sent: [Row]) -> List<Problem> {
   claim every key: Text { names(result, key) == is_repeated(sent, key) }
@@ -55,16 +83,9 @@ fn repeated_keys(sent: [Row]) -> List<Problem> {
 
 // A rejection lists every problem, with the repeated keys first.
 fn by_key(sent: [Row]) -> Payments {
-  // Nothing but a repeated key or an incomplete row rejects a revision, and those always do.
-  claim succeeds == every row in sent { is_complete(row) and not is_repeated(sent, row.key) }
-  claim if fails Rejection(rejection) {
-    every key: Text { names(rejection.problems, key) == is_repeated(sent, key) }
-  }
-
-  // No payment is dropped, merged with another or made up.
-  claim if succeeds {
-    result.size == sent.size and every row in sent { holds(result, row) }
-  }
+  claim succeeds == is_acceptable(sent)
+  claim if succeeds { are_payments_of(result, sent) }
+  claim if fails Rejection(rejection) { names_repeats(rejection.problems, sent) }
 
   var problems = repeated_keys(sent), payments = Payments()
   spec has_no_repeats = problems.is_empty()
@@ -73,6 +94,10 @@ fn by_key(sent: [Row]) -> Payments {
       == (has_no_repeats and every each in sent[..done] { is_complete(each) })
     invariant if problems.is_empty() {
       payments.size == done and every each in sent[..done] { holds(payments, each) }
+    }
+
+    invariant if problems.is_empty() {
+      payments.values().sum(each => each.amount.units) == total_of(sent[..done])
     }
 
     invariant every key, _ in payments { sent[..done].count(each => each.key == key) > 0 }
