@@ -37,9 +37,9 @@ pub spec fn is_acceptable(sent: [Row]) -> Bool {
 }
 
 spec fn holds(payments: Payments, row: Row) -> Bool {
-  payments.get(row.key) is some(payment)
-    and money.parse(row.amount) == payment.amount
-    and identical(payment.details, row.details)
+  payments.get(row.key) is some(held)
+    and money.parse(row.amount) == held.amount
+    and identical(held.details, row.details)
 }
 
 // No payment is dropped, merged with another or made up.
@@ -47,7 +47,7 @@ pub spec fn are_payments_of(payments: Payments, sent: [Row]) -> Bool {
   payments.size == sent.size
     and (every row in sent { holds(payments, row) })
     and (every key, _ in payments { sent.count(row => row.key == key) > 0 })
-    and payments.values().sum(each => each.amount.units) == total_of(sent)
+    and payment.exact_total(payments) == total_of(sent)
 }
 
 pub spec fn total_of(sent: [Row]) -> Int { sent.sum(row => money.parse(row.amount)?.units else 0) }
@@ -96,9 +96,7 @@ fn by_key(sent: [Row]) -> Payments {
       payments.size == done and every each in sent[..done] { holds(payments, each) }
     }
 
-    invariant if problems.is_empty() {
-      payments.values().sum(each => each.amount.units) == total_of(sent[..done])
-    }
+    invariant if problems.is_empty() { payment.exact_total(payments) == total_of(sent[..done]) }
 
     invariant every key, _ in payments { sent[..done].count(each => each.key == key) > 0 }
 

@@ -38,22 +38,31 @@ spec fn Diff.classifies(self, key: Text, before: Payment?, after: Payment?) -> B
   }
 }
 
+// Every key in either revision is in exactly one class, which is the right one.
+pub spec fn Diff.classifies_all(self, before: Payments, after: Payments) -> Bool {
+  (every key: Text {
+    @classes_with(key) == if before.has(key) or after.has(key) { 1 } else { 0 }
+  })
+    and (every key: Text { @classifies(key, before.get(key), after.get(key)) })
+    and (every _, amendment in @amended { not amendment.is_empty() })
+}
+
+// The totals and the counts are those of the two revisions, and the classes explain the change.
+pub spec fn Diff.reconciles(self, before: Payments, after: Payments) -> Bool {
+  @total.before == payment.exact_total(before)
+    and @total.after == payment.exact_total(after)
+    and @total.after - @total.before
+      == payment.exact_total(@added)
+        - payment.exact_total(@removed)
+        + @amended.values().sum(amendment => amendment.amount_difference())
+    and @count.before == before.size
+    and @count.after == after.size
+    and after.size - before.size == @added.size - @removed.size
+}
+
 pub fn compare(before: Payments, after: Payments) -> Diff {
-  // Every key in either revision is in exactly one class, which is the right one.
-  claim every key: Text {
-    result.classes_with(key) == if before.has(key) or after.has(key) { 1 } else { 0 }
-  }
-
-  claim every key: Text { result.classifies(key, before.get(key), after.get(key)) }
-  claim every _, amendment in result.amended { not amendment.is_empty() }
-
-  // The totals and the counts are those of the two revisions, and the classes explain the change.
-  claim result.total.before == before.values().sum(each => each.amount.units)
-  claim result.total.after == after.values().sum(each => each.amount.units)
-  claim result.total.after - result.total.before
-    == payment.total(result.added) - payment.total(result.removed) + result.amended_difference()
-  claim result.count.before == before.size and result.count.after == after.size
-  claim after.size - before.size == result.added.size - result.removed.size
+  claim result.classifies_all(before, after)
+  claim result.reconciles(before, after)
 
   // The old payments count as removed until the new revision is found to have them.
   var diff = Diff {
@@ -77,8 +86,8 @@ pub fn compare(before: Payments, after: Payments) -> Diff {
     }
 
     invariant diff.total.after - diff.total.before
-      == payment.total(diff.added)
-        - payment.total(diff.removed)
+      == payment.exact_total(diff.added)
+        - payment.exact_total(diff.removed)
         + diff.amended.values().sum(amendment => amendment.amount_difference())
         + _rest.entry_list().sum(entry => entry.value.amount.units)
     invariant after.size - before.size == diff.added.size - diff.removed.size + _rest.size()

@@ -9,7 +9,15 @@ pub data Payment { amount: Amount, details: Map<Text, Text> = Map() }
 // The payments of one revision, by key.
 pub type Payments = Map<Text, Payment>
 
-pub fn total(payments: Payments) -> Cents { maps.sum(payments, payment => payment.amount.units) }
+pub spec fn exact_total(payments: Payments) -> Int {
+  payments.values().sum(payment => payment.amount.units)
+}
+
+pub fn total(payments: Payments) -> Cents {
+  claim result == exact_total(payments)
+
+  maps.sum(payments, payment => payment.amount.units)
+}
 
 pub data Change<T> { before: T, after: T }
 

@@ -2,18 +2,68 @@
 import ./batch
 import ./diff { Diff }
 import ./history { Entry, Outcome }
+import ./money
 import ./payment { Payments }
 import ./quote
 import ./rejection { Rejection }
 import ./report
 import ./revision { FileName }
+import ./rows
 
 // The last accepted revision of a batch.
 pub data Baseline { entry: Entry, payments: Payments }
 
 pub type Verdict = accepted(Diff) | rejected(Rejection)
 
+spec fn is_late(number: Int, baseline: Baseline?) -> Bool {
+  baseline is some(last) and number < last.entry.revision.number
+}
+
+// A batch's first accepted revision is compared with an empty one.
+spec fn payments_of(baseline: Baseline?) -> Payments {
+  if baseline is some(last) { last.payments } else { Map() }
+}
+
 pub fn judge(number: Int, contents: [u8], baseline: Baseline?) -> Verdict {
+  // A revision is accepted exactly when its rows can be read, they're acceptable and it isn't late.
+  claim if rows.read(contents) fails _ { result is :rejected(_) }
+  claim if rows.read(contents) returns sent {
+    (result is :accepted(_)) == (batch.is_acceptable(sent) and not is_late(number, baseline))
+  }
+
+  // A rejection names every repeated key and no other, even if the revision is also late.
+  claim if rows.read(contents) returns sent and result is :rejected(rejection) {
+    batch.names_repeats(rejection.problems, sent)
+  }
+
+  // The changes lead from the baseline's payments to those in the file.
+  claim if result is :accepted(changes) {
+    batch.read(contents) returns payments
+      and changes.classifies_all(payments_of(baseline), payments)
+      and changes.reconciles(payments_of(baseline), payments)
+  }
+
+  // Nobody is paid twice under one key.
+  claim if result is :accepted(_) and rows.read(contents) returns sent {
+    every row in sent { sent.count(other => other.key == row.key) == 1 }
+  }
+
+  // The team is told of all the money and all the rows in the file.
+  claim if result is :accepted(changes) and rows.read(contents) returns sent {
+    changes.total.after == batch.total_of(sent) and changes.count.after == sent.size
+  }
+
+  // A row never passes as unchanged unless the baseline has the very same payment.
+  claim if result is :accepted(changes) and rows.read(contents) returns sent {
+    every row in sent {
+      changes.added.has(row.key)
+        or changes.amended.has(row.key)
+        or (payments_of(baseline).get(row.key) is some(was)
+          and money.parse(row.amount) == was.amount
+          and was.details == row.details)
+    }
+  }
+
   // Old figures never replace newer ones.
   claim if result is :accepted(_) and baseline is some(last) {
     number >= last.entry.revision.number
