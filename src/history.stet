@@ -33,9 +33,16 @@ Broken is Shown {
 }
 
 pub type History { pub readonly entries: List<Entry> }
+  // The entries are in the order that they were handled, with none missing.
+  claim every index, entry in @entries { entry.position == index + 1 }
 
 // Other names are skipped, so that people can keep their own files beside the reports.
 pub fn History.from_names(names: [Text]) -> History {
+  // No recorded revision is overlooked or made up.
+  claim if succeeds {
+    is_permutation(result.entries, names.filter_map(name => Entry.parse(name)))
+  }
+
   entries = names.filter_map(name => Entry.parse(name)).sorted_by(entry => entry.position)
   for index, entry in entries {
     if entry.position != index + 1 { fail Broken { position: index + 1 } }
@@ -59,9 +66,19 @@ pub fn History.baseline(self) -> Entry? {
 
 // Returns the latest time that this revision was handled.
 pub fn History.latest(self, wanted: Revision) -> Entry? {
+  claim (result is none) == every entry in @entries { entry.revision != wanted }
+  claim if result is some(found) {
+    found.revision == wanted
+      and @entries.has(found)
+      and every entry in @entries { entry.revision != wanted or entry.position <= found.position }
+  }
+
   @entries.last_where(entry => entry.revision == wanted)
 }
 
 pub fn History.next_entry(self, take handled: Revision, outcome: Outcome) -> Entry {
+  claim result.position == @entries.size + 1
+  claim result.revision == old handled and result.outcome == outcome
+
   Entry { position: @entries.size + 1, revision: handled, outcome }
 }
