@@ -17,6 +17,77 @@ DamagedBaseline is Shown {
 // Does nothing if the file hasn't changed since it was last handled, so it's safe to call again
 // after a failure or a restart.
 pub fn handle(reports: Archive, name: FileName, contents: [u8]) {
+  // There's one history, one verdict and at most one new entry, all for this file's batch.
+  claim Archive.history.calls.size <= 1
+  claim verdict.judge.calls.size <= 1
+  claim Archive.add.calls.size <= 1
+  claim before Archive.history(archive, batch_name) {
+    identical(archive, reports) and batch_name == name.batch
+  }
+
+  claim before Archive.contents(archive, batch_name, _) {
+    identical(archive, reports) and batch_name == name.batch
+  }
+
+  // This file is judged against the saved copy of its batch's last accepted revision.
+  claim before verdict.judge(number, judged, baseline) {
+    number == name.revision.number
+      and judged == contents
+      and any Archive.history returned past {
+        baseline?.entry == past.baseline()
+          and if baseline is some(used) {
+            any Archive.contents(_, _, entry) returned saved {
+              entry == used.entry
+                and batch.read(saved) returns payments
+                and identical(used.payments, payments)
+            }
+          }
+      }
+  }
+
+  // What's saved is this file and the report on that verdict, as the next entry of its batch.
+  claim before Archive.add(archive, batch_name, entry, saved, text) {
+    identical(archive, reports)
+      and batch_name == name.batch
+      and entry.revision == name.revision
+      and saved == contents
+      and any Archive.history returned past {
+        entry.position == past.entries.size + 1
+          and last verdict.judge returned decided
+          and text == decided.report(name, past.baseline())
+      }
+  }
+
+  // A rejected revision is never recorded as accepted, so it can't become the baseline.
+  claim before Archive.add(_, _, entry, _, _) {
+    last verdict.judge returned decided
+      and (entry.outcome == :accepted) == (decided is :accepted(_))
+  }
+
+  // It gets a report unless it's the same as when its name was last handled, and then it gets none.
+  claim if succeeds {
+    Archive.add returned _
+      or any Archive.history returned past {
+        any Archive.contents(_, _, entry) returned saved {
+          entry == past.latest(name.revision) and saved == contents
+        }
+      }
+  }
+
+  claim before Archive.add {
+    any Archive.history returned past {
+      past.latest(name.revision) is none
+        or any Archive.contents(_, _, entry) returned saved {
+          entry == past.latest(name.revision) and saved != contents
+        }
+    }
+  }
+
+  // The log only gives a verdict that has been saved.
+  claim before log(batch_name, logged, _) {
+    any Archive.add(_, _, entry, _, _) returned _ { entry == logged and batch_name == name.batch }
+  }
+
   past = reports.history(name.batch)
   if past.latest(name.revision) is some(earlier)
       and reports.contents(name.batch, earlier) == contents {
