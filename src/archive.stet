@@ -7,23 +7,64 @@ import ./history { Entry, History }
 
 pub data Archive { top: Path }
 
+fn Archive.batch_folder(self, batch: Str) -> Path { "{@top}/{batch}" }
+
+fn Archive.entry_folder(self, batch: Str, entry: Entry) -> Path {
+  "{@top}/{batch}/{entry.folder_name()}"
+}
+
+fn copy_in(folder: Path) -> Path { "{folder}/revision.csv" }
+fn report_in(folder: Path) -> Path { "{folder}/report.txt" }
+
 pub fn Archive.history(self, batch: Str) -> History {
-  names = io.list_names("{@top}/{batch}") catch io.Error { reason: :missing, .. } { [] }
+  claim before io.list_names(folder) { folder == @batch_folder(batch) }
+
+  // Only a batch that has no folder starts afresh. No other failure may pass for that.
+  claim if succeeds {
+    (io.list_names failed io.Error { reason: :missing, .. } and result.entries.is_empty())
+      or any io.list_names returned names {
+        History.from_names(names) returns past and past.entries == result.entries
+      }
+  }
+
+  names = io.list_names(@batch_folder(batch)) catch io.Error { reason: :missing, .. } { [] }
   History.from_names(names)
 }
 
 pub fn Archive.contents(self, batch: Str, entry: Entry) -> List<u8> {
-  io.read("{@top}/{batch}/{entry.folder_name()}/revision.csv")
+  claim if succeeds {
+    any io.read(path, _) returned saved {
+      path == copy_in(@entry_folder(batch, entry)) and saved == result
+    }
+  }
+
+  io.read(copy_in(@entry_folder(batch, entry)))
 }
 
 // The entry is put together under a hidden name, and then one rename publishes its report and, if
 // it's accepted, moves the baseline. So a crash leaves both done or neither.
 pub fn Archive.add(self, batch: Str, entry: Entry, contents: [u8], report: Str) {
+  claim if succeeds { io.rename_new returned _ }
+  claim before io.rename_new(_, to, is_synced) { to == @entry_folder(batch, entry) and is_synced }
+
+  // An entry isn't published until its copy and its report are safely on the disk.
+  claim before io.rename_new(from, _, _) {
+    any io.save(path, saved, is_synced) returned _ {
+      path == copy_in(from) and saved == contents and is_synced
+    }
+  }
+
+  claim before io.rename_new(from, _, _) {
+    any io.save(path, saved, is_synced) returned _ {
+      path == report_in(from) and saved == report.bytes and is_synced
+    }
+  }
+
   draft: Path = "{@top}/.draft"
   io.remove_tree(draft)
   io.make_folders(draft)
-  io.save("{draft}/revision.csv", contents)
-  io.save("{draft}/report.txt", report)
-  io.make_folders("{@top}/{batch}")
-  io.rename_new(draft, "{@top}/{batch}/{entry.folder_name()}")
+  io.save(copy_in(draft), contents)
+  io.save(report_in(draft), report)
+  io.make_folders(@batch_folder(batch))
+  io.rename_new(draft, @entry_folder(batch, entry))
 }

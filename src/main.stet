@@ -5,7 +5,12 @@ import cli
 import error
 import io
 import ./archive { Archive }
+import ./intake
 import ./watcher
+
+// Nothing but the proved path adds an entry, and so moves a baseline.
+claim never uses Archive.add except [intake.handle]
+claim never uses files except [files.read, Archive.add, io.make_folders, io.lock]
 
 // Watches a folder for revisions of payment batches, and reports what each one changes.
 data Options {

@@ -93,6 +93,13 @@ fn Watcher.take_turn(edit self, name: FileName, state: State) {
 }
 
 fn Watcher.handle(edit self, name: FileName, state: State) {
+  // A revision is only ever judged by what was read from its own file.
+  claim before intake.handle(_, handled, contents) {
+    handled == name and any io.Folder.read(_, file) returned found {
+      file == name.spelled() and found == contents
+    }
+  }
+
   file = name.spelled()
   folder = io.Folder.open_to_read(@drop)
 
