@@ -26,7 +26,9 @@ SPEC.md is a brief, so these were decided without the owner.
 
 ## Other rules
 - A batch's first accepted revision is compared with an empty one, so all its payments are added.
-- A file with a header and no rows is accepted, and removes every payment. Blank rows are skipped.
+- A file with a header and no rows is accepted, and removes every payment.
+- Blank rows are skipped, above the header too. But below it, a row of empty cells has to be as wide
+  as the header, like any other.
 - Revision numbers may skip and may have leading zeros. Revisions that land together are handled in
   the order of their numbers.
 - A file whose bytes are the same as when its name was last handled gets no new report.

@@ -11,6 +11,11 @@ test "a spreadsheet's export is read" {
   ]
 }
 
+test "blank rows above the header are skipped" {
+  expect read(",\n\"\",\"\"\n\nkey,amount\nP1,1\n") == [Row { line: 5, key: "P1", amount: "1" }]
+  expect why_rejected(",\n,\n") == "there's no column named key"
+}
+
 test "spaces in the other fields are kept" {
   expect read("key,amount,payee\nP1,1, Acme \n")[0].details["payee"] == " Acme "
 }
@@ -34,4 +39,136 @@ test "a file that isn't valid CSV is rejected" {
   expect read("key,amount,Amount\n") fails Rejection {
     problems: [:not_csv(csv.ParseError { kind: :duplicate_column, .. })],
   }
+}
+
+test "a row that's too short or too long is rejected, and so is a repeated column" {
+  expect read("key,amount,payee\nP1,1,Ann\n{each("P2,2", "P2,2,Bo,", ",")}\n") fails Rejection {
+    problems: [:not_csv(csv.ParseError { line: 3, kind: :wrong_cell_count })],
+  }
+
+  expect read("\nkey,amount,note,{each("note", " NOTE", "Key")}\n") fails Rejection {
+    problems: [:not_csv(csv.ParseError { line: 2, kind: :duplicate_column })],
+  }
+}
+
+// The rest of this file draws a sheet, writes it as CSV without the library, and reads it back.
+table Column | header: Str            | read_as: Str {
+  key        | "key"                  | "key"
+  amount     | "amount"               | "amount"
+  payee      | "payee"                | "payee"
+  due        | "due, \"local\"\ndate" | "due, \"local\"\ndate"
+  keyword    | "Überweisungs-Key"     | "überweisungs-key"
+  unnamed    | ""                     | ""
+  spare      | " "                    | ""
+}
+
+type Piece = plain(Char) | space | no_break_space | comma | quote | lf | crlf | cr
+type Pieces = List<Piece> where it.size <= 4
+data Cell { pieces: Pieces, is_quoted: Bool }
+
+// A column comes before those with a higher rank.
+data Heading { rank: u8, is_left_out: Bool, is_shouted: Bool, is_padded: Bool, is_quoted: Bool }
+
+type Blank = empty_line | empty_cells | quoted_cells
+type Blanks = List<Blank> where it.size <= 2
+data Line { blanks_above: Blanks, cells: [Cell; 5], ends_in_crlf: Bool }
+type Lines = List<Line> where it.size <= 6
+
+data Sheet {
+  has_byte_order_mark: Bool,
+  blanks_above: Blanks,
+  headings: [Heading; 7],
+  lines: Lines,
+  blanks_below: Blanks,
+  has_last_line_break: Bool,
+}
+
+fn Cell.value(self) -> Text {
+  @pieces
+    .map(piece => match piece {
+      :plain(char) => "{char}"
+      :space => " "
+      :no_break_space => "\u{a0}"
+      :comma => ","
+      :quote => "\""
+      :lf => "\n"
+      :crlf => "\r\n"
+      :cr => "\r"
+    })
+    .join("")
+}
+
+fn written(value: Str, is_quoted: Bool) -> Text {
+  needs_quotes = value.bytes.any(byte => byte is ',' | '"' | '\r' | '\n')
+  if is_quoted or needs_quotes { "\"{value.replace("\"", "\"\"")}\"" } else { value }
+}
+
+fn without_spaces_around(value: Str) -> Text {
+  chars = value.char_list()
+  first = chars.find_where(char => not char.is_space()) else return ""
+  last = chars.find_last_where(char => not char.is_space()) else first
+  chars[first..last + 1].map(char => "{char}").join("")
+}
+
+fn Sheet.columns(self) -> List<Column> {
+  Column.all
+    .filter(column => column is :key | :amount or not @headings[Int(column)].is_left_out)
+    .sorted_by(column => @headings[Int(column)].rank)
+}
+
+fn Sheet.header(self) -> Text {
+  @columns()
+    .map(column => {
+      heading = @headings[Int(column)]
+      name: Text = if heading.is_shouted { column.header.upper_ascii() } else { column.header }
+      written(if heading.is_padded { "\u{a0}{name} " } else { name }, heading.is_quoted)
+    })
+    .join(",")
+}
+
+fn Sheet.blank_rows(self, blanks: [Blank], line_break: Str) -> Text {
+  commas = ",".repeat(@columns().size - 1)
+  blanks
+    .map(blank => match blank {
+      :empty_line => "{line_break}"
+      :empty_cells => "{commas}{line_break}"
+      :quoted_cells => "\"\"{commas.replace(",", ",\"\"")}{line_break}"
+    })
+    .join("")
+}
+
+// Returns the file, and the rows that it stands for.
+fn Sheet.file_and_rows(self) -> (Text, List<Row>) {
+  var file = if @has_byte_order_mark { "\u{feff}" } else { "" }, rows = List<Row>()
+  file.add("{@blank_rows(@blanks_above, "\n")}{@header()}")
+  for line in @lines {
+    line_break = if line.ends_in_crlf { "\r\n" } else { "\n" }
+    file.add("{line_break}{@blank_rows(line.blanks_above, line_break)}")
+    var row = Row { line: file.count("\n") + 1, key: "", amount: "" }
+    var cells = List<Text>(), is_blank = true
+    for column in @columns() {
+      cell = line.cells.get(Int(column)) else Cell { pieces: [], is_quoted: false }
+      value = cell.value()
+      cells.push(written(value, cell.is_quoted))
+      if value.is_empty() { continue }
+      is_blank = false
+      match column {
+        :key => row.key = without_spaces_around(value)
+        :amount => row.amount = without_spaces_around(value)
+        else => row.details[column.read_as] = value
+      }
+    }
+
+    file.add(cells.join(","))
+    if not is_blank { rows.push(row) }
+  }
+
+  file.add("\n{@blank_rows(@blanks_below, "\n")}")
+  if not @has_last_line_break { _ = file.pop() }
+  (file, rows)
+}
+
+test "every row and cell that was sent arrives under its key and its column" (sheet: Sheet) {
+  (file, rows) = sheet.file_and_rows()
+  expect read(file) == rows
 }
