@@ -6,63 +6,149 @@ import ./rejection { Rejection }
 // A row as it was sent. Its key may be empty or repeated, and its amount may not be a number.
 pub data Row { line: Size, key: Text, amount: Text, details: Map<Text, Text> = Map() }
 
-const required_columns: List<Text> = ["key", "amount"]
+// Every real text meets the limit on size in these two, but a proof's texts have none.
+spec fn is_trimmed(field: Text, cell: Text) -> Bool {
+  cell.size <= Size.max_items() and field == unicode.trim(cell)
+}
+
+spec fn is_name_for(name: Text, heading: Text) -> Bool {
+  heading.size <= Size.max_items()
+    and unicode.lower(unicode.trim(heading)) returns _
+    and name == unicode.lower(unicode.trim(heading))
+}
+
+// Whether the row has this cell in the place that its column calls for.
+spec fn Row.holds(self, column: Text, cell: Text) -> Bool {
+  match column {
+    "key" => is_trimmed(@key, cell)
+    "amount" => is_trimmed(@amount, cell)
+    "" => cell.is_empty()
+    else => if cell.is_empty() { not @details.has(column) } else { @details.get(column) == cell }
+  }
+}
+
+// Every cell is under its own column, and no field is made up.
+spec fn Row.stands_for(self, names: [Text], cells: [Text]) -> Bool {
+  cells.size == names.size
+    and (every index in 0..names.size { @holds(names[index], cells[index]) })
+    and (every column, _ in @details { names.has(column) and column is not "key" | "amount" })
+}
+
+spec fn are_names_in(names: [Text], header: [Text]) -> Bool {
+  names.size == header.size
+    and every index in 0..names.size { is_name_for(names[index], header[index]) }
+}
+
+spec fn filled(records: [List<Text>]) -> [List<Text>] {
+  records.filter(cells => any cell in cells { not cell.is_empty() })
+}
+
+spec fn are_rows_of(rows: [Row], names: [Text], records: [List<Text>]) -> Bool {
+  records.size == rows.size + 1
+    and are_names_in(names, records[0])
+    and names.has("key")
+    and names.has("amount")
+    and every index in 0..rows.size { rows[index].stands_for(names, records[index + 1]) }
+}
+
+// A file's records, with its header and its blank rows, and the names that its header gives.
+spec data Table { records: List<List<Text>>, names: List<Text> }
+
+spec fn Table.explains(self, text: [u8], rows: [Row]) -> Bool {
+  csv.has_same_cells(@records, csv.table_of(csv.without_bom(text, true), ','))
+    and are_rows_of(rows, @names, filled(@records))
+}
 
 pub fn read(contents: [u8]) -> List<Row> {
+  // After the header, each record that isn't blank becomes one row, in order.
+  claim if succeeds {
+    any table: Table { table.explains(contents, result) }
+  }
+
   text = contents.utf8() else fail Rejection.of(:not_utf8)
   read_csv(text) catch csv.ParseError(error) { fail Rejection.of(:not_csv(error)) }
 }
 
 // This doesn't use csv.named_reader, which would take a blank row at the top for the header.
 fn read_csv(text: Str) -> List<Row> {
-  var reader = csv.reader(text, ','), rows = List<Row>()
-  names = read_header(edit reader)
-  for name in required_columns {
-    if not names.has(name) { fail Rejection.of(:missing_column(name)) }
+  claim if succeeds {
+    any table: Table { table.explains(text, result) }
   }
 
+  var reader = csv.reader(text, ','), names = List<Text>(), rows = List<Row>()
+  spec whole = csv.table_of(csv.without_bom(text, true), ',')
+  spec var records = List<List<Text>>()
   while reader.next() {
-    if reader.row.size != names.size {
-      fail csv.ParseError { line: reader.line, kind: :wrong_cell_count }
+    invariant reader.separator_byte() == ',' and not reader.is_exact()
+    invariant records.size <= whole.size
+    invariant whole[records.size..] == csv.table_of(reader.remaining(), ',')
+    invariant csv.has_same_cells(records, whole[..records.size])
+    invariant csv.are_nonempty_names_unique(names)
+    invariant if names.is_empty() {
+      filled(records).is_empty() and rows.is_empty()
+    } else {
+      are_rows_of(rows, names, filled(records))
     }
 
-    if not is_blank(reader.row) { rows.push(row_of(names, reader.row, reader.line)) }
+    spec records = records + [reader.row]
+    if names.is_empty() {
+      if not is_blank(reader.row) { names = column_names(reader.row, reader.line) }
+    } else if reader.row.size != names.size {
+      fail csv.ParseError { line: reader.line, kind: :wrong_cell_count }
+    } else if not is_blank(reader.row) {
+      rows.push(row_of(names, reader.row, reader.line))
+    }
   }
 
+  if names.is_empty() { fail Rejection.of(:missing_column("key")) }
+  prove Table { records, names }.explains(text, rows)
   rows
 }
 
 // A spreadsheet saves a blank row as a row of empty cells.
 fn is_blank(cells: [Text]) -> Bool { cells.all(cell => cell.is_empty()) }
 
-// Returns the column names, from the first row that isn't blank.
-fn read_header(edit reader: csv.Reader) -> List<Text> {
-  while reader.next() {
-    if not is_blank(reader.row) { return column_names(reader.row, reader.line) }
+fn column_names(header: [Text], line: Size) -> List<Text> {
+  claim if succeeds {
+    are_names_in(result, header) and csv.are_nonempty_names_unique(result)
   }
 
-  []
-}
+  claim if succeeds { result.has("key") and result.has("amount") }
 
-fn column_names(header: [Text], line: Size) -> List<Text> {
-  names = header.map(name => unicode.lower(unicode.trim(name)))
-  var seen = Set<Text>()
-  for name in names {
+  var names = List<Text>(), seen = Set<Text>()
+  for done, heading in header {
+    invariant are_names_in(names, header[..done]) and csv.are_nonempty_names_unique(names)
+    invariant every name in names { seen.has(name) }
+
+    name = unicode.lower(unicode.trim(heading))
     if not name.is_empty() and seen.has(name) {
       fail csv.ParseError { line, kind: :duplicate_column }
     }
 
     seen.add(name)
+    names.push(name)
   }
 
+  if not names.has("key") { fail Rejection.of(:missing_column("key")) }
+  if not names.has("amount") { fail Rejection.of(:missing_column("amount")) }
   names
 }
 
 fn row_of(names: [Text], cells: [Text], line: Size) -> Row {
   require cells.size == names.size
+  proved require csv.are_nonempty_names_unique(names)
+  claim if succeeds { result.stands_for(names, cells) }
 
   var row = Row { line, key: "", amount: "" }
   for index, cell in cells {
+    invariant every done in 0..index { row.holds(names[done], cells[done]) }
+    invariant every column, _ in row.details {
+      names[..index].has(column) and column is not "key" | "amount"
+    }
+
+    invariant row.key.is_empty() or names[..index].has("key")
+    invariant row.amount.is_empty() or names[..index].has("amount")
+
     if cell.is_empty() { continue }
     match names[index] {
       "key" => row.key = unicode.trim(cell)  // A stray space mustn't hide a repeated key.
