@@ -1,4 +1,5 @@
 import ./batch
+import ./model { Edit, Sheet }
 
 fn compare_files(before: Str, after: Str) -> Text {
   comparison(diff.compare(batch.read(before), batch.read(after)))
@@ -35,70 +36,13 @@ test "a key, a column or a value can't add a line to the report" {
   expect text.lines()[4] == `  "P1\u{a}  P2"  1.00  "a\u{a}b"="x\u{a}Total: 0"`
 }
 
-// The model below is written from SPEC.md, and shares nothing with the code. It has few keys and
-// values, so that the two revisions overlap.
-type Small = Int where -2 <= it <= 2
-type Payee = ann | bo
-data Slot { dollars: Small, payee: Payee }
-
-fn file_of(slots: [Slot?]) -> Text {
-  var text = "key,amount,payee\n"
-  for key, slot in reverse slots {
-    if slot is some(row) { text.add("{key},{row.dollars},{row.payee}\n") }
-  }
-
-  text
+test "from two files to the report, it matches a simple model" (before: Sheet, after: Sheet) {
+  expect compare_files(before.file(), after.file()) == model.comparison(before, after)
 }
 
-fn signed(number: Int) -> Text {
-  if number > 0 { "+{number}" } else { "{number}" }
-}
-
-fn model_section(title: Str, entries: [(Text, Int)]) -> Text {
-  noun = if entries.size == 1 { "payment" } else { "payments" }
-  "\n{title}: {entries.size} {noun} ({signed(entries.sum(entry => entry.1))}.00)\n"
-    + entries.map(entry => "  {entry.0}\n").join("")
-}
-
-fn model(before: [Slot?; 5], after: [Slot?; 5]) -> Text {
-  var added = List<(Text, Int)>(), removed = List<(Text, Int)>()
-  var amended = List<(Text, Int)>(), unchanged = List<(Text, Int)>()
-  for key in 0..5 {
-    match (before[key], after[key]) {
-      (none, none) => {}
-      (none, some(now)) =>
-        added.push(("{key}  {now.dollars}.00  payee=\"{now.payee}\"", now.dollars))
-      (some(was), none) =>
-        removed.push(("{key}  {was.dollars}.00  payee=\"{was.payee}\"", -was.dollars))
-      (some(was), some(now)) if was == now => unchanged.push(("{key}  {now.dollars}.00", 0))
-      (some(was), some(now)) => {
-        rise = now.dollars - was.dollars
-        var text = "{key}"
-        if rise != 0 {
-          text.add("\n    amount: {was.dollars}.00 -> {now.dollars}.00 ({signed(rise)}.00)")
-        }
-
-        if was.payee != now.payee { text.add("\n    payee: \"{was.payee}\" -> \"{now.payee}\"") }
-        amended.push((text, rise))
-      }
-    }
-  }
-
-  (old_count, new_count) =
-    (before.count(slot => slot is not none), after.count(slot => slot is not none))
-  (old_total, new_total) =
-    (before.sum(slot => slot?.dollars else 0), after.sum(slot => slot?.dollars else 0))
-  "Payments: {old_count} -> {new_count} ({signed(new_count - old_count)})\n"
-    + "Total: {old_total}.00 -> {new_total}.00 ({signed(new_total - old_total)}.00)\n"
-    + model_section("Added", added)
-    + model_section("Removed", removed)
-    + model_section("Amended", amended)
-    + model_section("Unchanged", unchanged)
-}
-
-test "from two files to the report, it matches a simple model" (
-  before: [Slot?; 5],
-  after: [Slot?; 5],
-) {
-  expect compare_files(file_of(before), file_of(after)) == model(before, after)
+// Two files that are drawn apart seldom have a payment that's the same, or nearly the same.
+test "the report on a corrected file matches the model" (before: Sheet, edits: List<Edit>) {
+  var after = before
+  for change in edits { after.apply(change) }
+  expect compare_files(before.file(), after.file()) == model.comparison(before, after)
 }
