@@ -1,9 +1,11 @@
 // These tests run the real main on a simulated machine.
 import tasks
 import server/scenarios {
-  CommandResult, HostProcess, main_host, power_loss, read_file, run_command, set_disk_fault,
-  start_command, wait, write_file,
+  CommandResult, HostProcess, main_host, power_loss, read_file, remove_file, run_command,
+  set_disk_fault, start_command, wait, write_file,
 }
+import ./model { Edit, Sheet }
+import ./model_folders { Batch, Flaw, Folders, Revision }
 
 fn with_drop_folder(scene: fn()) {
   scenarios.run(main, autostart: false, files: [("drop/.keep", "")], scene)
@@ -159,5 +161,92 @@ test "whatever fails, each revision gets one report, against the right baseline"
       "out/rent/0003-r3-accepted/report.txt",
     ]
     expect total_in("rent/0003-r3-accepted") == "Total: 1.00 -> 3.00 (+2.00)"
+  })
+}
+
+type Edits = List<Edit> where it.size <= 3
+
+type Action =
+  | send(Batch, Revision, Edits)
+  | send_flawed(Batch, Revision, Edits, Flaw)
+  | send_again(Batch, Revision)
+  | withdraw(Batch, Revision)
+
+type Actions = List<Action> where it.size <= 3
+type Stop = terminated | killed | power_cut
+
+// What the differ goes through while some files land.
+type Upset = down(Stop) | stopped_before_settling(Stop) | disk_full
+
+data Round { actions: Actions, upset: Upset? }
+type Rounds = List<Round> where it.size <= 8
+
+fn path_of(batch: Batch, revision: Revision) -> Text { "drop/{batch}.{revision.label}.csv" }
+
+fn act(edit expected: Folders, action: Action) {
+  match action {
+    :send(batch, revision, edits) =>
+      write_file(path_of(batch, revision), expected.drop(batch, revision, edits, none))
+    :send_flawed(batch, revision, edits, flaw) =>
+      write_file(path_of(batch, revision), expected.drop(batch, revision, edits, flaw))
+    :send_again(batch, revision) => if expected.dropped(batch, revision) is some(contents) {
+      write_file(path_of(batch, revision), contents)
+    }
+    :withdraw(batch, revision) => {
+      expected.withdraw(batch, revision)
+      remove_file(path_of(batch, revision))
+    }
+  }
+
+  wait(100ms)
+}
+
+fn stop(differ: HostProcess, how: Stop) {
+  match how {
+    :terminated => differ.signal(:term)
+    :killed => differ.signal(:kill)
+    :power_cut => power_loss()
+  }
+
+  wait(100ms)
+}
+
+fn expect_saved(expected: Folders) {
+  saved = main_host().edit_disk(disk => copy disk.files)
+  expect saved.keys().filter(path => path.starts_with("out/")).sorted()
+    == expected.saved.keys().sorted()
+  for path, contents in expected.saved {
+    expect saved[path].utf8_lossy() == contents.utf8_lossy() and saved[path] == contents
+  }
+}
+
+test "in any history, each report is against the last accepted revision" (
+  first: Sheet,
+  rounds: Rounds,
+) with scenarios {
+  with_drop_folder(() => {
+    var expected = Folders.new(first), differ = start_differ()
+    for round in rounds {
+      if round.upset is some(:down(how)) { stop(differ, how) }
+      for action in round.actions { act(edit expected, action) }
+      match round.upset {
+        none => {}
+        some(:down(_)) => differ = start_differ()
+        some(:stopped_before_settling(how)) => {
+          stop(differ, how)
+          differ = start_differ()
+        }
+        some(:disk_full) => {
+          set_disk_fault(:full, optional: true)
+          wait(5s)
+          set_disk_fault(:ok)
+          wait(1m)
+        }
+      }
+
+      wait(5s)
+      expected.catch_up()
+      expect_saved(expected)
+    }
   })
 }

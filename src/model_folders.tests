@@ -1,0 +1,119 @@
+// A model of the drop folder and the folder of reports. It's written from SPEC.md and NOTES.md, and
+// remembers each batch's baseline, where the differ has to find it on the disk.
+import ./model { Edit, Key, Sheet, Slot }
+
+pub type Batch = rent | tax
+
+// These are in the order that they're handled if they land together.
+pub table Revision | label: Str | number: Int {
+  one              | "r1"       | 1
+  padded_two       | "r02"      | 2
+  two              | "r2"       | 2
+  ten              | "r10"      | 10
+}
+
+pub type Flaw = repeats(Key, Slot) | not_utf8
+
+// `problem` is the reason that the file has to be rejected for, if there is one.
+data Upload { contents: List<u8>, sheet: Sheet, problem: Text? }
+
+fn Upload.new(take sheet: Sheet, flaw: Flaw?) -> Upload {
+  match flaw {
+    none => Upload { contents: sheet.file().into_bytes(), sheet, problem: none }
+    some(:not_utf8) => Upload {
+      contents: concat([sheet.file(), [0xff]]),
+      sheet,
+      problem: "the file isn't UTF-8 text",
+    }
+    some(:repeats(key, again)) => {
+      first = sheet.slots[Int(key)] else again
+      sheet.slots[Int(key)] = first
+      file = sheet.file()
+      (above, _) = file.cut_text("\n{sheet.row(key, first)}")
+      lines = "{above.count("\n") + 2}, {file.count("\n") + 1}"
+      Upload {
+        contents: concat([file, sheet.row(key, again)]),
+        sheet,
+        problem: "key {key.shown} is repeated, on lines {lines}",
+      }
+    }
+  }
+}
+
+data Accepted { number: Int, folder: Text, sheet: Sheet }
+
+data BatchState {
+  latest_sheet: Sheet,
+  dropped: Map<Revision, Upload> = Map(),
+  handled: Map<Revision, List<u8>> = Map(),
+  baseline: Accepted? = none,
+  reports: Int = 0,
+}
+
+// `saved` has every file that the differ should have saved, by its path.
+pub type Folders { batches: [BatchState; 2], pub readonly saved: Map<Text, List<u8>> = Map() }
+
+// Each unit starts from this sheet.
+pub fn Folders.new(first: Sheet) -> Folders {
+  Folders { batches: [BatchState { latest_sheet: first }, BatchState { latest_sheet: first }] }
+}
+
+// Corrects the sheet that the unit last sent, drops it, and returns the file.
+pub fn Folders.drop(
+  edit self,
+  batch: Batch,
+  revision: Revision,
+  edits: [Edit],
+  flaw: Flaw?,
+) -> List<u8> {
+  edit state = @batches[Int(batch)]
+  for change in edits { state.latest_sheet.apply(change) }
+  state.dropped[revision] = Upload.new(state.latest_sheet, flaw)
+  state.dropped[revision].contents
+}
+
+pub fn Folders.dropped(self, batch: Batch, revision: Revision) -> List<u8>? {
+  @batches[Int(batch)].dropped.get(revision)?.contents
+}
+
+pub fn Folders.withdraw(edit self, batch: Batch, revision: Revision) {
+  @batches[Int(batch)].dropped.swap_remove(revision)
+}
+
+// Reports on each dropped file that has changed since it was last handled.
+pub fn Folders.catch_up(edit self) {
+  for batch in Batch.all {
+    edit state = @batches[Int(batch)]
+    for revision in Revision.all {
+      upload = copy state.dropped.get(revision) else continue
+      if state.handled.get(revision) == upload.contents { continue }
+      (folder, report) = state.handle(batch, revision, upload)
+      @saved["out/{batch}/{folder}/report.txt"] = copy report.bytes
+      @saved["out/{batch}/{folder}/revision.csv"] = upload.contents
+    }
+  }
+}
+
+// Returns the name of the revision's folder, and its report.
+fn BatchState.handle(edit self, batch: Batch, revision: Revision, upload: Upload) -> (Text, Text) {
+  @handled[revision] = upload.contents
+  @reports += 1
+  var problem = upload.problem, described = "none, as no earlier revision was accepted"
+  if @baseline is some(last) {
+    described = "revision {last.number} ({last.folder})"
+    if problem is none and revision.number < last.number {
+      problem = "the later revision {last.number} has already been accepted"
+    }
+  }
+
+  outcome = if problem is none { "accepted" } else { "rejected" }
+  folder = "{@reports.zero_pad(4)}-{revision.label}-{outcome}"
+  title = "Batch {batch}, revision {revision.number}: {outcome}"
+  if problem is some(reason) {
+    return (folder, "{title}\nThe baseline stays: {described}\n\nProblems:\n  {reason}\n")
+  }
+
+  changes = model.comparison(@baseline?.sheet else Sheet.empty(), upload.sheet)
+  @baseline = Accepted { number: revision.number, folder, sheet: upload.sheet }
+  (folder, "{title}\nCompared with: {described}\n\n{changes}")
+}
