@@ -64,7 +64,9 @@ fn Watcher.note_change(edit self, change: unix.Change) {
     :closed_after_write | :moved_here | :created => @arrivals.put(name, :landed, now)
     // The file may have become readable.
     :metadata_changed => if not @arrivals.has(name) { @arrivals.put(name, :landed, now) }
-    :removed | :moved_away => @arrivals.forget(name)
+    // When two files are swapped in one step, this comes last, though the name has a new file.
+    :moved_away => @arrivals.put(name, :landed, now)
+    :removed => @arrivals.forget(name)
     :unreadable | :watch_ended | :events_lost => {}
   }
 }

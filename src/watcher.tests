@@ -66,3 +66,25 @@ test "a file that can't be read is picked up when its mode is mended" {
     expect accepted_after(10s) == 1
   })
 }
+
+test "a file that's swapped into place is reported" {
+  while_watching(() => {
+    // This is how Linux reports that a file has traded names with another, in one step.
+    plant("rent.r1.csv")
+    Watch.after(0s, :moved_here, "drop/rent.r1.csv")
+    Watch.after(1ms, :moved_away, "drop/rent.r1.csv")
+    expect accepted_after(10s) == 1
+  })
+}
+
+test "a file that's gone before its turn gets no report, and later ones go ahead" {
+  how = each(unix.ChangeKind.removed, :moved_away)
+  while_watching(() => {
+    Watch.after(0s, :written, "drop/rent.r1.csv")
+    Watch.after(1s, how, "drop/rent.r1.csv")
+    plant("rent.r2.csv")
+    Watch.after(0s, :closed_after_write, "drop/rent.r2.csv")
+    expect accepted_after(5s) == 1
+    expect Log.lines.size == 2 and Log.lines[1].contains(`report="0001-r2-accepted"`)
+  })
+}
