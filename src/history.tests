@@ -27,3 +27,21 @@ test "positions go on past four digits" {
   expect past.next_entry(Revision { number: 2, label: "r2" }, :rejected).folder_name()
     == "10001-r2-rejected"
 }
+
+type Zeros = Int where 0 <= it <= 3
+
+// An entry whose name couldn't be read back would be skipped, and the baseline wouldn't move.
+test "any entry is found again by its folder's name" (
+  position: Size,
+  number: Size,
+  zeros: Zeros,
+  outcome: Outcome,
+) {
+  entry = Entry {
+    position,
+    revision: Revision { number, label: "r{"0".repeat(zeros)}{number}" },
+    outcome,
+  }
+
+  expect Entry.parse(entry.folder_name()) == entry
+}

@@ -1,3 +1,4 @@
+import file_details
 import io
 import system { FakeDisk, FakeLog }
 
@@ -67,4 +68,12 @@ test "whenever the power fails, a revision ends up with one whole report" {
   expect report_in("0002-r2-accepted")
     .ends_with("1.00 -> 2.00 (+1.00)\n\nUnchanged: 0 payments (0.00)\n")
   expect io.read_text("out/rent/0002-r2-accepted/revision.csv") == "key,amount\nA,2\n"
+}
+
+test "a history that can't be listed isn't taken for an empty one" {
+  send("rent.r1.csv", "A,1\n")
+  file_details.chmod("out/rent", 0o300)
+  expect send("rent.r2.csv", "A,2\n") fails io.Error { reason: :denied, .. }
+  file_details.chmod("out/rent", 0o700)
+  expect entries() == "0001-r1-accepted"
 }

@@ -4,7 +4,7 @@ import server/scenarios {
   CommandResult, HostProcess, main_host, power_loss, read_file, remove_file, run_command,
   set_disk_fault, start_command, wait, write_file,
 }
-import ./model { Edit, Sheet }
+import ./model { Edit, Key, Sheet, Slot }
 import ./model_folders { Batch, Flaw, Folders, Revision }
 
 fn with_drop_folder(scene: fn()) {
@@ -248,5 +248,34 @@ test "in any history, each report is against the last accepted revision" (
       expected.catch_up()
       expect_saved(expected)
     }
+  })
+}
+
+fn paying(key: Key, cents: Int) -> Edit {
+  :set_row(key, Slot { cents, values: [:plain; 3], spelling: :usual, rank: 0 })
+}
+
+test "whatever fails, late and re-sent revisions are saved as the model says" with scenarios {
+  with_drop_folder(() => {
+    var expected = Folders.new(Sheet.empty())
+    first = start_differ()
+    act(edit expected, :send(:rent, :two, [paying(:nine, 150)]))
+    wait(5s)
+    expected.catch_up()
+    stop(first, :terminated)
+
+    act(edit expected, :send(:rent, :one, [paying(:nine, 99)]))
+    act(edit expected, :send(:rent, :two, [paying(:ten, -5)]))
+    act(edit expected, :send(:rent, :ten, [:set_row(:nine, none)]))
+    simulate(() => {
+      _ = start_differ()
+      wait(5s)
+    })
+
+    power_loss()
+    _ = start_differ()
+    wait(5s)
+    expected.catch_up()
+    expect_saved(expected)
   })
 }

@@ -26,3 +26,31 @@ test "a change shows its direction" {
   expect format_change(0) == "0.00"
   expect format_change(-5) == "-0.05"
 }
+
+type Sign = unsigned | plus | minus
+type Digit = Int where 0 <= it <= 9
+type Fraction = List<Digit> where it.size <= 4
+
+test "an amount is read only if it's whole cents that fit, and is never rounded" (
+  sign: Sign,
+  whole: u64,
+  fraction: Fraction,
+) {
+  prefix = match sign {
+    :unsigned => ""
+    :plus => "+"
+    :minus => "-"
+  }
+
+  point = if fraction.is_empty() { "" } else { "." }
+  size = i128(whole) * 100 + (fraction.get(0) else 0) * 10 + (fraction.get(1) else 0)
+  is_whole_cents = (fraction.get(2) else 0) == 0 and (fraction.get(3) else 0) == 0
+  expected = if is_whole_cents {
+    Int.of(if sign == :minus { -size } else { size })
+  } else {
+    none
+  }
+
+  expect parse("{prefix}{whole}{point}{fraction.map(digit => "{digit}").join("")}")?.units
+    == expected
+}
