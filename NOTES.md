@@ -8,6 +8,8 @@ SPEC.md is a brief, so these were decided without the owner.
 - **Can a batch mix currencies?** The spec has one total, so it's taken to have one currency, with
   two decimal places. A `currency` column is compared like any other, but doesn't split the total.
 - **Can an amount be zero or negative?** Both are accepted, since a batch may hold a reversal.
+- **Could a unit write 1.000 for a thousand?** The point is taken to be the decimal mark, and zeros
+  after the cents are allowed, so that's read as 1.00 and isn't rejected.
 - **What if a revision arrives after a later one was accepted?** It's rejected, so that old figures
   never replace new ones.
 - **What if a unit sends other contents under the baseline's own number?** That's compared and
@@ -35,7 +37,7 @@ SPEC.md is a brief, so these were decided without the owner.
 - Keys and amounts lose the spaces around them. Column names lose those too, and ignore case.
   Otherwise keys, batch names and cells are compared exactly.
 - Amounts are compared as numbers, so 10 is 10.00. One is rejected if it has a fraction of a cent, a
-  thousands separator or an exponent, or doesn't fit in 64 bits of cents.
+  comma, an inner space or an exponent, or doesn't fit in 64 bits of cents.
 - A column that a revision lacks counts as empty cells, and the order of rows and columns is ignored.
 - A rejection lists every repeated key, missing key and bad amount. But a file is rejected for that
   one reason if it isn't UTF-8 or valid CSV, lacks `key` or `amount`, or has a value in a column with
@@ -46,8 +48,10 @@ SPEC.md is a brief, so these were decided without the owner.
   name get a warning in the log and no report. A name that starts with a dot gets neither.
 - A file that's left open gets a warning each minute, and later revisions go ahead without it.
 - Linux only tells root and a file's owner whether it's open. So another user's upload that began
-  before the differ started, and pauses for the settle time, may be read in part. It gets another
-  report when it's complete.
+  before the differ started, or before Linux last dropped change events, may be read in part if it
+  pauses for the settle time. It gets another report when it's complete.
+- A verdict is logged after its report is saved, so a crash or a disk error between the two leaves a
+  report with no verdict in the log.
 - If a report can't be saved, or a batch's baseline is unreadable or its folders are out of sequence,
   that's logged and tried again each minute. The batch's later revisions wait, and other batches go
   on.

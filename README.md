@@ -53,18 +53,40 @@ Revisions are held in memory. Comparing two of a million payments each, with fiv
 few seconds and about 1.5 GB. NOTES.md has the finer rules and the open questions.
 
 ## What's proved
-- Every key in either revision is in exactly one class, and it's the right one.
-- An amended payment has at least one field listed. Those are exactly the fields that differ, with
+The proofs follow a revision from the bytes of its file to the entry that's saved. They don't rule
+out a panic, and they rely on the claims of Stet's own libraries.
+
+- **Reading.** If a file's rows are read, each CSV record after the header that isn't blank is one
+  row, with every cell under its own column. That a valid file is read and an invalid one refused
+  is only tested, as are the line numbers and what number an amount's text stands for.
+- **The verdict.** A revision is accepted exactly when its rows can be read, each has a key and a
+  readable amount, no key is repeated and its number isn't below the baseline's. If its rows can be
+  read, a rejection names every repeated key and no other. The other reasons given are only tested.
+- **The comparison** leads from the baseline, or from nothing if there's none, to the file, with one
+  payment for each row. Every key in either is in exactly one class, and it's the right one. An
+  amended payment has at least one field listed. Those are exactly the fields that differ, with
   their old and new values.
-- The totals and counts are those of the two revisions. The change in the total equals the added
+- **The totals** and counts are those of the two revisions. The change in the total equals the added
   amounts, minus the removed ones, plus the differences of the amended ones.
-- A revision's rows are refused exactly when a key is repeated, a key is missing or an amount can't
-  be read, and every repeated key is among the reasons. Otherwise each row becomes one payment.
-- Of a batch's recorded revisions, the one chosen as the baseline is the last that was accepted. A
-  revision whose number is below that of the baseline it's given is never accepted.
+- **The baseline** that a file is judged against is read from the saved copy of the last accepted
+  entry in its batch's folder. A rejected revision is never saved as an accepted entry. Spelling an
+  entry as a folder's name, and reading that back, is only tested.
+- **Saving.** A file that's handled without a failure gets one new entry, or none if it's the same
+  as when its name was last handled. The entry is renamed into place only after the file's copy and
+  the report on its verdict have been saved and synced, and no other code adds one. That this
+  survives a crash is only tested.
 
 ## What's only tested
-Reading the CSV and its amounts, loading the baseline, passing values between the proved steps,
-and the text of the report, which is also compared with a simple model. So is all that touches the
-system: noticing files, their order, and that each gets one report through simulated crashes, power
-cuts and full disks. The scripts in test/ run the built program on real files.
+Besides those gaps, the text of the reports and the log isn't proved, nor is noticing files, their
+names and their order.
+
+- Drawn CSV files are read back, with quotes, line breaks, blank rows and columns in any order.
+- Reports are compared with a model (src/model.tests), on drawn pairs of revisions.
+- Drawn histories of two batches run through the real main on a simulated machine, with rejected,
+  late, re-sent and withdrawn revisions, restarts, power cuts and full disks. Every saved file is
+  compared with a model (src/model_folders.tests). Fixed histories also fail partway through saving.
+- The scripts in test/ run the built program on real files.
+
+At run time it checks that a batch's folders have no gap, and that the baseline's copy is still a
+valid batch. It doesn't notice if the newest folder is removed, or if a copy is edited and stays
+valid.
