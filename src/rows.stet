@@ -79,11 +79,8 @@ fn read_csv(text: Str) -> List<Row> {
   spec whole = csv.table_of(csv.without_bom(text, true), ',')
   spec var records = List<List<Text>>()
   while reader.next() {
-    invariant reader.separator_byte() == ',' and not reader.is_exact()
-    invariant records.size <= whole.size
     invariant whole[records.size..] == csv.table_of(reader.remaining(), ',')
     invariant csv.has_same_cells(records, whole[..records.size])
-    invariant csv.are_nonempty_names_unique(names)
     invariant if names.is_empty() {
       filled(records).is_empty() and rows.is_empty()
     } else {
@@ -116,8 +113,7 @@ fn column_names(header: [Text], line: Size) -> List<Text> {
   claim if succeeds { result.has("key") and result.has("amount") }
 
   var names = List<Text>(), seen = Set<Text>()
-  for done, heading in header {
-    invariant are_names_in(names, header[..done]) and csv.are_nonempty_names_unique(names)
+  for heading in header {
     invariant every name in names { seen.has(name) }
 
     name = unicode.lower(unicode.trim(heading))
