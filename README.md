@@ -71,10 +71,10 @@ out a panic, and they rely on the claims of Stet's own libraries.
 - **The baseline** that a file is judged against is read from the saved copy of the last accepted
   entry in its batch's folder. A rejected revision is never saved as an accepted entry. Spelling an
   entry as a folder's name, and reading that back, is only tested.
-- **Saving.** A file that's handled without a failure gets one new entry, or none if it's the same
-  as when its name was last handled. The entry is renamed into place only after the file's copy and
-  the report on its verdict have been saved and synced, and no other code adds one. That this
-  survives a crash is only tested.
+- **Saving.** Unless handling it fails, which is logged and tried again, a file that the watcher
+  hands on gets one new entry, or none if it's the same as when its name was last handled. The entry
+  is renamed into place only after the file's copy and the report on its verdict have been saved and
+  synced, and no other code adds one. The retry, and surviving a crash, are only tested.
 
 ## What's only tested
 Besides those gaps, the text of the reports and the log isn't proved, nor is noticing files, their
