@@ -1,4 +1,6 @@
 // These tests run the real main on a simulated machine.
+import io
+import sim
 import tasks
 import server/scenarios {
   CommandResult, HostProcess, main_host, power_loss, read_file, remove_file, run_command,
@@ -161,6 +163,35 @@ test "whatever fails, each revision gets one report, against the right baseline"
       "out/rent/0003-r3-accepted/report.txt",
     ]
     expect total_in("rent/0003-r3-accepted") == "Total: 1.00 -> 3.00 (+2.00)"
+  })
+}
+
+// Does something as a unit would, on the differ's machine.
+fn as_unit<R>(work: fn() -> R fails io.Error) -> R {
+  main_host().run_function(() => work() catch e { panic("the unit failed: {e}") })
+}
+
+// Starts to write over the file, and stops in the middle of an amount with the file still open.
+fn send_half() -> io.File {
+  as_unit(() => {
+    upload = io.open_to_write("drop/rent.r1.csv", durable: false)
+    upload.resize(0)
+    upload.add("key,amount\nA,1\nB,2")
+    upload
+  })
+}
+
+fn send_rest(take upload: io.File) { as_unit(() => upload.add("500\n")) }
+
+test "a file that's sent again just as it's read isn't judged by its first half" with scenarios {
+  with_drop_folder(() => {
+    _ = start_differ()
+    send("rent.r1.csv", "A,1\n")
+    wait(1s)
+    (_, upload) = sim.pause_at_file_operation(each(1..=4), 1m, () => wait(5s), _ => send_half())
+    send_rest(upload else panic("the differ reads the file"))
+    wait(5s)
+    expect total_in("rent/0001-r1-accepted") == "Total: 0.00 -> 2501.00 (+2501.00)"
   })
 }
 
