@@ -1,4 +1,5 @@
 // These tests run the real main on a simulated machine.
+import file_details
 import io
 import sim
 import tasks
@@ -192,6 +193,54 @@ test "a file that's sent again just as it's read isn't judged by its first half"
     send_rest(upload else panic("the differ reads the file"))
     wait(5s)
     expect total_in("rent/0001-r1-accepted") == "Total: 0.00 -> 2501.00 (+2501.00)"
+  })
+}
+
+// Linux won't tell the differ whether such a file is open.
+fn give_to_another_user() {
+  as_unit(() => file_details.chown("drop/rent.r1.csv", 2000, none))
+  main_host().edit_disk(disk => { disk.user = 1000 })
+}
+
+// Does the work just before the differ's nth file operation in the next two seconds, or after them.
+fn at_operation<R>(n: Int, work: concurrent fn() -> R) -> R {
+  (_, done) = sim.pause_at_file_operation(n, 1m, () => wait(2s), _ => work())
+  done else work()
+}
+
+fn saved_copies() -> List<Text> {
+  saved_reports().filter_map(path => read_file(path.replace("report.txt", "revision.csv")))
+}
+
+type Mishap = mode_changes | disk_fails | abandoned_at_once | abandoned_later
+
+test "whenever a unit writes, only a file that it has finished is judged" with scenarios {
+  (first, second) = ("key,amount\nA,1\n", "key,amount\nA,1\nB,2500\n")
+  mishap = each(Mishap.all)
+  with_drop_folder(() => {
+    _ = start_differ()
+    send("rent.r1.csv", "A,1\n")
+    if each(false, true) { give_to_another_user() }
+    wait(1s)
+    upload = at_operation(each(1..=8), () => {
+      write_file("drop/fees.r1.csv", "")  // Its turn comes first, which gives the mishap time.
+      half = send_half()
+      if mishap is :abandoned_at_once { remove_file("drop/rent.r1.csv") }
+      half
+    })
+
+    at_operation(each(1..=10), () => match mishap {
+      :mode_changes => as_unit(() => file_details.chmod("drop/rent.r1.csv", 0o664))
+      :disk_fails => main_host().edit_disk(disk => { disk.failing_calls = [0] })
+      :abandoned_at_once => {}
+      :abandoned_later => remove_file("drop/rent.r1.csv")
+    })
+
+    wait(3m)
+    send_rest(upload)
+    wait(5s)
+    expect saved_copies().all(saved => saved == first or saved == second)
+    expect (saved_copies().last() == second) == (mishap is :mode_changes | :disk_fails)
   })
 }
 

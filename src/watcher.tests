@@ -56,6 +56,25 @@ test "another user's file isn't read until its close is reported" {
   })
 }
 
+test "a write is noticed even if it's behind a long queue of other changes" {
+  while_watching(() => {
+    plant("rent.r1.csv")
+    FileInfo.has_writer_in.answer_next(:unknown)
+    Watch.after(0s, :closed_after_write, "drop/rent.r1.csv")
+    _ = tasks.sleep(1s)
+
+    // Linux gives its queue a part at a time. These parts come once the file's wait is over.
+    some(:ok(id)) = Watch.add.calls[0].result else panic("the drop folder is watched")
+    for file in [".a", ".b", ".c", ".d", "rent.r1.csv"] {
+      Watch.read.answer_next(:ok([unix.Change { id, kind: :written, name: copy file.bytes }]))
+    }
+
+    expect accepted_after(1500ms) == 0
+    Watch.after(0s, :closed_after_write, "drop/rent.r1.csv")
+    expect accepted_after(10s) == 1
+  })
+}
+
 test "a file that can't be read is picked up when its mode is mended" {
   while_watching(() => {
     plant("rent.r1.csv")
