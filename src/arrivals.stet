@@ -5,11 +5,10 @@ import ./revision { FileName }
 pub const retry_delay = 1m
 
 // A stalled upload may never finish, so the later revisions of its batch go ahead without it.
-pub table State | may_be_open: Bool | is_retry: Bool | holds_later: Bool {
-  landed        | false             | false          | true
-  writing       | true              | false          | true
-  stalled       | true              | true           | false
-  failed        | false             | true           | true
+pub table State | is_retry: Bool | holds_later: Bool {
+  landed        | false          | true
+  stalled       | true           | false
+  failed        | true           | true
 }
 
 data Waiting { state: State, due: MonotonicTime }

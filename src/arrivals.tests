@@ -15,7 +15,7 @@ fn Arrivals.turns(edit self, now: MonotonicTime) -> Text {
 test "a file waits until it has stopped changing" {
   start = Clock.monotonic()
   var arrivals = Arrivals.new(2s)
-  arrivals.put(named("a.r1"), :writing, start)
+  arrivals.put(named("a.r1"), :landed, start)
   arrivals.put(named("a.r1"), :landed, start + 1s)
   expect arrivals.next_due() == start + 3s
   expect arrivals.turns(start + 2s) == ""
@@ -45,7 +45,7 @@ test "a stalled or removed file holds nothing up" {
   start = Clock.monotonic()
   var arrivals = Arrivals.new(2s)
   arrivals.put(named("a.r1"), :stalled, start)
-  arrivals.put(named("a.r2"), :writing, start + 1s)
+  arrivals.put(named("a.r2"), :landed, start + 1s)
   arrivals.put(named("a.r3"), :landed, start)
   arrivals.forget(named("a.r2"))
   expect arrivals.turns(start + 2s) == "a.r3"

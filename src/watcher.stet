@@ -15,7 +15,14 @@ import ./revision { FileName }
 const glance = 1ms
 
 // The drop folder is kept as a path, because its removal would go unnoticed while it's open.
-type Watcher { drop: Path, reports: Archive, watch: TreeWatch, arrivals: Arrivals }
+type Watcher {
+  drop: Path,
+  reports: Archive,
+  watch: TreeWatch,
+  arrivals: Arrivals,
+  seen: Map<FileName, io.Stat> = Map(),  // each file as it was when its wait began
+  unclosed: Set<FileName> = Set(),       // written to, with no close reported since
+}
 
 // Runs until the program is stopped, and fails if the drop folder can no longer be watched.
 pub fn run(drop: Path, reports: Archive, settle: Duration) {
@@ -57,29 +64,45 @@ fn Watcher.note_change(edit self, change: unix.Change) {
     return
   }
 
+  if change.kind is :written {
+    @unclosed.add(name)
+  } else if change.kind is not :metadata_changed {
+    @unclosed.swap_remove(name)
+  }
+
   now = Clock.monotonic()
   match change.kind {
-    :written => @arrivals.put(name, :writing, now)
     // A file that's linked into the folder is only reported as created.
-    :closed_after_write | :moved_here | :created => @arrivals.put(name, :landed, now)
+    :written | :closed_after_write | :moved_here | :created => @start_wait(name, now)
     // The file may have become readable.
-    :metadata_changed => if not @arrivals.has(name) { @arrivals.put(name, :landed, now) }
+    :metadata_changed => if not @arrivals.has(name) { @start_wait(name, now) }
     // When two files are swapped in one step, this comes last, though the name has a new file.
-    :moved_away => @arrivals.put(name, :landed, now)
-    :removed => @arrivals.forget(name)
+    :moved_away => @start_wait(name, now)
+    :removed => {
+      @arrivals.forget(name)
+      @seen.swap_remove(name)
+    }
     :unreadable | :watch_ended | :events_lost => {}
   }
 }
 
 fn Watcher.note_every_file(edit self) {
+  // A close may be among the changes that were missed, and its file mustn't wait forever.
+  @unclosed.clear()
+  @seen.clear()
   now = Clock.monotonic()
   for file in io.list_names(@drop) {
-    if FileName.parse(file) is some(name) {
-      @arrivals.put(name, :landed, now)
-    } else {
-      warn_of_stray(file)
-    }
+    if FileName.parse(file) is some(name) { @start_wait(name, now) } else { warn_of_stray(file) }
   }
+}
+
+fn Watcher.stat(self, name: FileName) -> io.Stat? { io.stat_no_follow("{@drop}/{name.spelled()}") }
+
+fn Watcher.start_wait(edit self, name: FileName, now: MonotonicTime) {
+  // A file that can't be looked at now counts as changed when its turn comes.
+  stat = @stat(name) catch _ { none }
+  if stat is some(found) { @seen[name] = found } else { @seen.swap_remove(name) }
+  @arrivals.put(name, :landed, now)
 }
 
 // A failure here belongs to one file or one batch, so the others go on.
@@ -88,13 +111,13 @@ fn Watcher.take_turn(edit self, name: FileName, state: State) {
   @wait_for_changes(glance)
   if @arrivals.has(name) or @arrivals.hold_for_earlier(name, state) { return }
 
-  @handle(name, state) catch e {
+  @handle(name) catch e {
     logging.error("failed, and will try again", [("file", "{name.spelled()}"), ("reason", "{e}")])
     @arrivals.put(name, :failed, Clock.monotonic())
   }
 }
 
-fn Watcher.handle(edit self, name: FileName, state: State) {
+fn Watcher.handle(edit self, name: FileName) {
   // A revision is only ever judged by what was read from its own file.
   claim before intake.handle(_, handled, contents) {
     handled == name and any io.Folder.read(_, file) returned found {
@@ -106,7 +129,7 @@ fn Watcher.handle(edit self, name: FileName, state: State) {
   folder = io.Folder.open_to_read(@drop)
 
   // Linux only says whether a file is open to its owner or to root. Others have to go by the watch.
-  if folder.is_open_for_writing(file) else state.may_be_open {
+  if folder.is_open_for_writing(file) else @unclosed.has(name) {
     logging.warn("waiting for the sender to close the file", [("file", "{file}")])
     return @arrivals.put(name, :stalled, Clock.monotonic())
   }
@@ -120,6 +143,10 @@ fn Watcher.handle(edit self, name: FileName, state: State) {
 
     fail e
   }
+
+  // A new upload may have begun that the watch has yet to report, and this may be only its start.
+  is_unchanged = @stat(name) is some(stat) and @seen.get(name) == stat
+  if not is_unchanged { return @start_wait(name, Clock.monotonic()) }
 
   // A sender may have created the file, and have yet to write to it.
   if contents.is_empty() { return warn_of_ignored(file, "it's empty") }
