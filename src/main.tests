@@ -135,6 +135,16 @@ test "a batch with a damaged history doesn't stop the others" with scenarios {
   })
 }
 
+test "a revision with a very long number doesn't hold up its batch" with scenarios {
+  with_drop_folder(() => {
+    _ = start_differ()
+    send("rent.r{"0".repeat(244)}1.csv", "A,1\n")
+    send("rent.r2.csv", "A,2\n")
+    wait(5m)
+    expect total_in("rent/0001-r2-accepted") == "Total: 0.00 -> 2.00 (+2.00)"
+  })
+}
+
 fn saved_reports() -> List<Text> {
   main_host()
     .edit_disk(disk => disk.files.keys())
