@@ -1,7 +1,7 @@
 // The revisions of one batch that have been handled. Each has a folder, named as in
 // 0002-r2-accepted. Those names are the only record of which revision is the baseline, so the
 // baseline can't disagree with the reports.
-import ./revision { Revision }
+import ./revision { FileName, Revision }
 
 pub type Outcome = accepted | rejected
 
@@ -10,6 +10,11 @@ pub data Entry { position: Size, revision: Revision, outcome: Outcome }
 
 pub fn Entry.folder_name(self) -> Text {
   "{@position.zero_pad(4)}-{@revision.label}-{@outcome.name}"
+}
+
+// Whatever a revision's file is called, its folder's name fits in the 255 bytes that Linux allows.
+claim every name: FileName, position: Size, outcome: Outcome {
+  Entry { position, revision: name.revision, outcome }.folder_name().size <= 255
 }
 
 fn Entry.parse(name: Str) -> Entry? {
