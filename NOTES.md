@@ -31,8 +31,8 @@ SPEC.md is a brief, so these were decided without the owner.
 - A file with a header and no rows is accepted, and removes every payment.
 - Blank rows are skipped, above the header too. But below it, a row of empty cells has to be as wide
   as the header, like any other.
-- Revision numbers may skip and may have leading zeros. Revisions that land together are handled in
-  the order of their numbers.
+- Revision numbers may skip and may have leading zeros, up to 199 digits in all. Revisions that land
+  together are handled in the order of their numbers.
 - A file whose bytes are the same as when its name was last handled gets no new report.
 - Keys and amounts lose the spaces around them. Column names lose those too, and ignore case.
   Otherwise keys, batch names and cells are compared exactly.

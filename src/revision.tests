@@ -21,6 +21,11 @@ test "other names aren't revisions" {
   expect FileName.parse(name) is none
 }
 
+test "a revision's number has at most 199 digits" {
+  expect FileName.parse("a.r{7.zero_pad(199)}.csv")?.revision.number == 7
+  expect FileName.parse("a.r{7.zero_pad(200)}.csv") is none
+}
+
 test "a name is spelled as it arrived" (batch: Text, number: u16) {
   name = "a{batch.replace("/", "-")}.r0{number}.csv"
   expect FileName.parse(name)?.spelled() == name
