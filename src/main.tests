@@ -145,6 +145,30 @@ test "a revision with a very long number doesn't hold up its batch" with scenari
   })
 }
 
+test "it stops if its reports are moved away, and doesn't start a batch afresh" with scenarios {
+  with_drop_folder(() => {
+    differ = start_differ()
+    send("rent.r1.csv", "A,1\n")
+    wait(3s)
+    on_machine(() => io.rename("out", "old"))
+    send("rent.r2.csv", "A,3\n")
+    wait(3s)
+    expect saved_reports().is_empty() and differ.exit_code() == 1
+    expect differ.stderr().ends_with("batchdiff: the folder of reports was removed or moved\n")
+  })
+}
+
+test "it stops if the drop folder's path comes to lead to another folder" with scenarios {
+  scenarios.run(main, autostart: false, files: [("share/drop/.keep", "")], () => {
+    differ = start_command("share/drop out")
+    wait(1s)
+    on_machine(() => io.rename("share", "old"))
+    write_file("share/drop/rent.r1.csv", "key,amount\nA,1\n")
+    expect differ.wait_for_exit(1m) == 1
+    expect differ.stderr().ends_with("batchdiff: the drop folder was removed or moved\n")
+  })
+}
+
 fn saved_reports() -> List<Text> {
   main_host()
     .edit_disk(disk => disk.files.keys())
@@ -177,14 +201,14 @@ test "whatever fails, each revision gets one report, against the right baseline"
   })
 }
 
-// Does something as a unit would, on the differ's machine.
-fn as_unit<R>(work: fn() -> R fails io.Error) -> R {
-  main_host().run_function(() => work() catch e { panic("the unit failed: {e}") })
+// Does something as another program would, on the differ's machine.
+fn on_machine<R>(work: fn() -> R fails io.Error) -> R {
+  main_host().run_function(() => work() catch e { panic("the other program failed: {e}") })
 }
 
 // Starts to write over the file, and stops in the middle of an amount with the file still open.
 fn send_half() -> io.File {
-  as_unit(() => {
+  on_machine(() => {
     upload = io.open_to_write("drop/rent.r1.csv", durable: false)
     upload.resize(0)
     upload.add("key,amount\nA,1\nB,2")
@@ -192,7 +216,7 @@ fn send_half() -> io.File {
   })
 }
 
-fn send_rest(take upload: io.File) { as_unit(() => upload.add("500\n")) }
+fn send_rest(take upload: io.File) { on_machine(() => upload.add("500\n")) }
 
 test "a file that's sent again just as it's read isn't judged by its first half" with scenarios {
   with_drop_folder(() => {
@@ -208,7 +232,7 @@ test "a file that's sent again just as it's read isn't judged by its first half"
 
 // Linux won't tell the differ whether such a file is open.
 fn give_to_another_user() {
-  as_unit(() => file_details.chown("drop/rent.r1.csv", 2000, none))
+  on_machine(() => file_details.chown("drop/rent.r1.csv", 2000, none))
   main_host().edit_disk(disk => { disk.user = 1000 })
 }
 
@@ -240,7 +264,7 @@ test "whenever a unit writes, only a file that it has finished is judged" with s
     })
 
     at_operation(each(1..=10), () => match mishap {
-      :mode_changes => as_unit(() => file_details.chmod("drop/rent.r1.csv", 0o664))
+      :mode_changes => on_machine(() => file_details.chmod("drop/rent.r1.csv", 0o664))
       :disk_fails => main_host().edit_disk(disk => { disk.failing_calls = [0] })
       :abandoned_at_once => {}
       :abandoned_later => remove_file("drop/rent.r1.csv")
