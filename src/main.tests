@@ -169,6 +169,46 @@ test "it stops if the drop folder's path comes to lead to another folder" with s
   })
 }
 
+type Upheaval = removed | moved | replaced | parent_replaced | link_repointed
+
+// Each folder is reached as top/link, which is a link to top/real.
+fn upheave(top: Path, how: Upheaval) {
+  match how {
+    :removed => io.remove_tree("{top}/real")
+    :moved | :replaced => io.rename("{top}/real", "{top}/old")
+    :parent_replaced => io.rename(top, "old")
+    :link_repointed => io.remove("{top}/link")
+  }
+
+  if how is :replaced | :parent_replaced { io.make_folders("{top}/real") }
+  if how is :parent_replaced { file_details.make_symlink("real", "{top}/link") }
+  if how is :link_repointed {
+    io.make_folders("{top}/new")
+    file_details.make_symlink("new", "{top}/link")
+  }
+}
+
+test "whatever becomes of either folder, it stops before it misses or misreports" with scenarios {
+  (top, how) = (each("in", "out"), each(Upheaval.all))
+  scenarios.run(main, autostart: false, () => {
+    on_machine(
+      () => for each_top in ["in", "out"] {
+        io.make_folders("./{each_top}/real")
+        file_details.make_symlink("real", "./{each_top}/link")
+      }
+    )
+
+    differ = start_command("in/link out/link")
+    write_file("in/real/rent.r1.csv", "key,amount\nA,1\n")
+    wait(5s)
+    if each(false, true) { write_file("in/real/rent.r2.csv", "key,amount\nA,3\n") }
+    on_machine(() => upheave("./{top}", how))
+    expect differ.wait_for_exit(1m) == 1
+    expect differ.stderr().count("info: accepted") == 1
+    expect differ.stderr().ends_with(" was removed or moved\n")
+  })
+}
+
 fn saved_reports() -> List<Text> {
   main_host()
     .edit_disk(disk => disk.files.keys())
