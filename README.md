@@ -47,7 +47,8 @@ The report is:
   reports.
 - **The log,** on standard error, gives each revision's batch, verdict and reason.
 - **It can be stopped at any time,** and catches up when it's started again. It exits with 1 if it
-  can't start or can no longer watch the drop folder, and with 2 for a wrong command line.
+  can't start or can no longer watch the drop folder, or within a minute if either folder is removed,
+  moved or replaced. It exits with 2 for a wrong command line.
 
 Revisions are held in memory. Comparing two of a million payments each, with five columns, takes a
 few seconds and about 1.5 GB. NOTES.md has the finer rules and the open questions.

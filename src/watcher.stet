@@ -1,11 +1,11 @@
 // The event loop, which watches the drop folder and hands on each revision once it has landed.
-import error
 import file_watch { TreeWatch }
 import io
 import logging
 import system
 import tasks
 import unix
+import ./anchor { Anchor, Lost }
 import ./archive { Archive }
 import ./arrivals { Arrivals, State }
 import ./intake
@@ -14,22 +14,30 @@ import ./revision { FileName }
 // Long enough to collect the changes that are already queued. A limit of zero wouldn't look.
 const glance = 1ms
 
+// Linux doesn't report that a path has come to lead to another folder, so that has to be looked
+// for.
+const folder_check_interval = 1m
+
 // The drop folder is kept as a path, because its removal would go unnoticed while it's open.
 type Watcher {
   drop: Path,
   reports: Archive,
+  anchors: [Anchor; 2],
+  next_folder_check: MonotonicTime,
   watch: TreeWatch,
   arrivals: Arrivals,
   seen: Map<FileName, io.Stat> = Map(),  // each file as it was when its wait began
   unclosed: Set<FileName> = Set(),       // written to, with no close reported since
 }
 
-// Runs until the program is stopped, and fails if the drop folder can no longer be watched.
+// Runs until the program is stopped, and fails if either folder is lost or the watch fails.
 pub fn run(drop: Path, reports: Archive, settle: Duration) {
   // The watch starts before the listing, so that no file can land unseen between the two.
   var watcher = Watcher {
     drop,
     reports,
+    anchors: [Anchor.new(drop, :drop), Anchor.new(reports.top, :reports)],
+    next_folder_check: Clock.monotonic() + folder_check_interval,
     watch: file_watch.watch_tree(drop, []),
     arrivals: Arrivals.new(settle),
   }
@@ -39,6 +47,7 @@ pub fn run(drop: Path, reports: Archive, settle: Duration) {
 
   while not tasks.is_canceled() {
     watcher.wait_for_changes(watcher.time_to_next_turn())
+    watcher.check_folders_if_due()
     for (name, state) in watcher.arrivals.take_due(Clock.monotonic()) {
       watcher.take_turn(name, state)
     }
@@ -46,8 +55,21 @@ pub fn run(drop: Path, reports: Archive, settle: Duration) {
 }
 
 fn Watcher.time_to_next_turn(self) -> Duration {
-  due = @arrivals.next_due() else return forever
+  due = min(@arrivals.next_due() else @next_folder_check, @next_folder_check)
   max(due - Clock.monotonic(), glance)
+}
+
+fn Watcher.check_folders(self) {
+  for folder in @anchors { folder.check() }
+}
+
+fn Watcher.check_folders_if_due(edit self) {
+  now = Clock.monotonic()
+  if now < @next_folder_check { return }
+  @next_folder_check = now + folder_check_interval
+  @check_folders() catch io.Error(e) {
+    logging.error("can't look at a folder", [("reason", "{e}")])
+  }
 }
 
 fn Watcher.wait_for_changes(edit self, limit: Duration) {
@@ -57,7 +79,7 @@ fn Watcher.wait_for_changes(edit self, limit: Duration) {
 
 fn Watcher.note_change(edit self, change: unix.Change) {
   file = system.decode_file_name(change.name)
-  if change.kind is :watch_ended { fail error.other("the drop folder was removed or moved") }
+  if change.kind is :watch_ended { fail Lost.drop }
   if change.kind is :events_lost { return @note_every_file() }
   name = FileName.parse(file) else {
     if change.kind is :closed_after_write | :moved_here { warn_of_stray(file) }
@@ -105,13 +127,14 @@ fn Watcher.start_wait(edit self, name: FileName, now: MonotonicTime) {
   @arrivals.put(name, :landed, now)
 }
 
-// A failure here belongs to one file or one batch, so the others go on.
+// Unless a folder is lost, a failure here belongs to one file or one batch, so the others go on.
 fn Watcher.take_turn(edit self, name: FileName, state: State) {
   // The turns before this one took time, in which the file may have started to change again.
   @wait_for_changes(glance)
   if @arrivals.has(name) or @arrivals.hold_for_earlier(name, state) { return }
 
   @handle(name) catch e {
+    if e is Lost(folder) { fail folder }
     logging.error("failed, and will try again", [("file", "{name.spelled()}"), ("reason", "{e}")])
     @arrivals.put(name, :failed, Clock.monotonic())
   }
@@ -150,6 +173,9 @@ fn Watcher.handle(edit self, name: FileName) {
 
   // A sender may have created the file, and have yet to write to it.
   if contents.is_empty() { return warn_of_ignored(file, "it's empty") }
+
+  // In a new folder of reports, every batch would seem to have no baseline.
+  @check_folders()
   intake.handle(@reports, name, contents)
 }
 

@@ -3,13 +3,13 @@ import file_details
 import system { Disks, FakeDisk, FakeLog }
 import unix { FakeWatch }
 
-fn disk_with_drop_folder() -> FakeDisk {
+fn disk_with_folders() -> FakeDisk {
   var disk = FakeDisk.new()
-  disk.files["drop/.keep"] = []
+  for folder in ["drop", "out"] { disk.files["{folder}/.keep"] = [] }
   disk
 }
 
-with Fs, Disk, Disks, FileInfo, FileControl = disk_with_drop_folder(),
+with Fs, Disk, Disks, FileInfo, FileControl = disk_with_folders(),
   Watch = FakeWatch.new(),
   Log = FakeLog.new()
 
