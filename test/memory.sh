@@ -1,0 +1,34 @@
+#!/bin/sh
+# Gives the built program, $PROGRAM, files that don't fit in its memory. It runs in an empty folder.
+set -eu
+
+logged() {
+  for _ in $(seq 300); do
+    if grep -qF -- "$1" log; then return; fi
+    kill -0 $differ || break
+    sleep 0.1
+  done
+  echo "not logged: $1"
+  cat log
+  exit 1
+}
+
+# The batch's next revision has to go ahead, and be compared with the last accepted one.
+survives() {
+  printf 'key,amount\nA,1\n' > "drop/$1.r1.csv"
+  mv upload "drop/$1.r2.csv"
+  printf 'key,amount\nA,3\n' > "drop/$1.r3.csv"
+  logged "accepted batch=\"$1\" revision=3 report=\"0002-r3-accepted\""
+  logged "error: failed, and will try again file=\"$1.r2.csv\""
+  grep -qxF 'Total: 1.00 -> 3.00 (+2.00)' "out/$1/0002-r3-accepted/report.txt"
+}
+
+mkdir drop
+: > log
+STET_MEMORY=100M "$PROGRAM" drop out --settle 100ms 2>> log &
+differ=$!
+trap 'kill $differ 2> /dev/null || true' EXIT
+logged 'info: watching'
+
+truncate -s 1T upload  # It takes no room on the disk.
+survives huge
