@@ -32,3 +32,18 @@ logged 'info: watching'
 
 truncate -s 1T upload  # It takes no room on the disk.
 survives huge
+
+# These can be read, and run out later: as a copy, as rows, and as a column's name for each cell.
+truncate -s 80M upload
+survives copied
+awk 'BEGIN { print "key,amount"; for (i = 0; i < 2000000; i++) print i ",1" }' > upload
+survives rows
+awk 'BEGIN {
+  for (i = 0; i < 10000; i++) name = name "0123456789"
+  print "key,amount," name
+  for (i = 0; i < 5000; i++) print i ",1,x"
+}' > upload
+survives heading
+
+# The limit is a loose one, but the last two would each take more than this.
+test "$(awk '/VmHWM/ { print $2 }' "/proc/$differ/status")" -lt 400000
