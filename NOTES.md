@@ -52,7 +52,7 @@ SPEC.md is a brief, so these were decided without the owner.
   pauses for the settle time. It gets another report when it's complete.
 - A verdict is logged after its report is saved, so a crash or a disk error between the two leaves a
   report with no verdict in the log.
-- If a report can't be saved, or a batch's baseline is unreadable or its folders are out of sequence,
-  that's logged and tried again each minute. The batch's later revisions wait, and other batches go
-  on.
+- If a report can't be saved, a revision doesn't fit in memory, or a batch's baseline is unreadable or
+  its folders are out of sequence, that's logged and tried again each minute. The batch's later
+  revisions wait until that works or the file is removed, and other batches go on.
 - Neither folder may be inside the other, and only one differ may use a folder of reports.

@@ -51,7 +51,11 @@ The report is:
   moved or replaced. It exits with 2 for a wrong command line.
 
 Revisions are held in memory. Comparing two of a million payments each, with five columns, takes a
-few seconds and about 1.5 GB. NOTES.md has the finer rules and the open questions.
+few seconds and about 1.8 GB. A file that needs more than the machine has is named in the log, and
+other batches go on. If other programs share the machine, set a lower limit, as in `STET_MEMORY=4G`,
+or Linux may kill the differ first.
+
+NOTES.md has the finer rules and the open questions.
 
 ## What's proved
 The proofs follow a revision from the bytes of its file to the entry that's saved. They don't rule

@@ -133,14 +133,26 @@ fn Watcher.take_turn(edit self, name: FileName, state: State) {
   @wait_for_changes(glance)
   if @arrivals.has(name) or @arrivals.hold_for_earlier(name, state) { return }
 
-  @handle(name) catch e {
+  // In a task of its own, a file that's too large for memory doesn't end the program.
+  turn = tasks.isolated(() => @handle(name)) catch e {
     if e is Lost(folder) { fail folder }
     logging.error("failed, and will try again", [("file", "{name.spelled()}"), ("reason", "{e}")])
-    @arrivals.put(name, :failed, Clock.monotonic())
+    return @arrivals.put(name, :failed, Clock.monotonic())
+  }
+
+  match turn {
+    :done => {}
+    :still_open => {
+      logging.warn("waiting for the sender to close the file", [("file", "{name.spelled()}")])
+      @arrivals.put(name, :stalled, Clock.monotonic())
+    }
+    :changed => @start_wait(name, Clock.monotonic())
   }
 }
 
-fn Watcher.handle(edit self, name: FileName) {
+type Turn = done | still_open | changed
+
+fn Watcher.handle(self, name: FileName) -> Turn {
   // A revision is only ever judged by what was read from its own file.
   claim before intake.handle(_, handled, contents) {
     handled == name and any io.Folder.read(_, file) returned found {
@@ -152,31 +164,30 @@ fn Watcher.handle(edit self, name: FileName) {
   folder = io.Folder.open_to_read(@drop)
 
   // Linux only says whether a file is open to its owner or to root. Others have to go by the watch.
-  if folder.is_open_for_writing(file) else @unclosed.has(name) {
-    logging.warn("waiting for the sender to close the file", [("file", "{file}")])
-    return @arrivals.put(name, :stalled, Clock.monotonic())
-  }
+  if folder.is_open_for_writing(file) else @unclosed.has(name) { return :still_open }
 
   // Reading through a Folder refuses links and pipes, which a sender could plant.
   contents = folder.read(file) catch e {
-    if e.reason is :missing { return }
-    if e.reason is :link | :is_folder | :not_file | :denied {
-      return warn_of_ignored(file, "{e.reason}")
-    }
-
-    fail e
+    if e.reason is :missing { return :done }
+    if e.reason is not :link | :is_folder | :not_file | :denied { fail e }
+    warn_of_ignored(file, "{e.reason}")
+    return :done
   }
 
   // A new upload may have begun that the watch has yet to report, and this may be only its start.
   is_unchanged = @stat(name) is some(stat) and @seen.get(name) == stat
-  if not is_unchanged { return @start_wait(name, Clock.monotonic()) }
+  if not is_unchanged { return :changed }
 
   // A sender may have created the file, and have yet to write to it.
-  if contents.is_empty() { return warn_of_ignored(file, "it's empty") }
+  if contents.is_empty() {
+    warn_of_ignored(file, "it's empty")
+    return :done
+  }
 
   // In a new folder of reports, every batch would seem to have no baseline.
   @check_folders()
   intake.handle(@reports, name, contents)
+  :done
 }
 
 // A hidden name is how a sender says that a file isn't ready, so that needs no warning.

@@ -13,13 +13,17 @@ logged() {
   exit 1
 }
 
-# The batch's next revision has to go ahead, and be compared with the last accepted one.
+# Other batches have to go on, and so does this one, from its baseline, once the file is removed.
 survives() {
   printf 'key,amount\nA,1\n' > "drop/$1.r1.csv"
   mv upload "drop/$1.r2.csv"
+  logged "error: failed, and will try again file=\"$1.r2.csv\" reason=\"the work ran out of memory\""
+  printf 'key,amount\nA,1\n' > "drop/after-$1.r1.csv"
+  logged "accepted batch=\"after-$1\""
+
+  rm "drop/$1.r2.csv"
   printf 'key,amount\nA,3\n' > "drop/$1.r3.csv"
-  logged "accepted batch=\"$1\" revision=3 report=\"0002-r3-accepted\""
-  logged "error: failed, and will try again file=\"$1.r2.csv\""
+  logged "accepted batch=\"$1\" revision=3"
   grep -qxF 'Total: 1.00 -> 3.00 (+2.00)' "out/$1/0002-r3-accepted/report.txt"
 }
 
