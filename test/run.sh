@@ -46,6 +46,10 @@ logged 'waiting for the sender to close the file file="rent.r4.csv"'
 touch go
 reported rent/0004-r4-accepted 'Total: 5.00 -> 105.00 (+100.00)'
 
+# Some SFTP servers rename an upload by linking it.
+ln elsewhere drop/rent.r5.CSV
+logged 'warn: ignored file="rent.r5.CSV"'
+
 # What a sender could plant is left alone.
 ln -s ../elsewhere drop/link.r1.csv
 mkfifo drop/pipe.r1.csv
