@@ -76,6 +76,36 @@ test "a file that isn't a revision gets a warning, unless it's hidden" with scen
   })
 }
 
+type Delivery = written | renamed | linked
+
+fn deliver(file: Path, how: Delivery) {
+  io.save("elsewhere", "key,amount\nA,1\n")
+  match how {
+    :written => {
+      upload = io.open_to_write(file, durable: false)
+      upload.add("key,amount\nA,1\n")
+      upload.close()
+    }
+    :renamed => io.rename("elsewhere", file)
+    :linked => {
+      io.remove(file)
+      file_details.make_hard_link("elsewhere", file)
+    }
+  }
+}
+
+test "however a misnamed file arrives, it gets one warning each time" with scenarios {
+  with_drop_folder(() => {
+    differ = start_differ()
+    for times in 1..=3 {
+      how = each(Delivery.all)
+      on_machine(() => deliver("drop/rent.r1.CSV", how))
+      wait(3s)
+      expect differ.stderr().count(`warn: ignored file="rent.r1.CSV"`) == times
+    }
+  })
+}
+
 test "it refuses to start where it can't work" with scenarios {
   with_drop_folder(() => {
     nested = "batchdiff: neither DROP nor REPORTS may be inside the other\n"
