@@ -28,6 +28,7 @@ type Watcher {
   arrivals: Arrivals,
   seen: Map<FileName, io.Stat> = Map(),  // each file as it was when its wait began
   unclosed: Set<FileName> = Set(),       // written to, with no close reported since
+  last_stray: (Text, MonotonicTime)? = none,
 }
 
 // Runs until the program is stopped, and fails if either folder is lost or the watch fails.
@@ -81,8 +82,11 @@ fn Watcher.note_change(edit self, change: unix.Change) {
   file = system.decode_file_name(change.name)
   if change.kind is :watch_ended { fail Lost.drop }
   if change.kind is :events_lost { return @note_every_file() }
+
+  // A file that's linked into the folder is only reported as created.
+  now = Clock.monotonic()
   name = FileName.parse(file) else {
-    if change.kind is :closed_after_write | :moved_here { warn_of_stray(file) }
+    if change.kind is :created | :closed_after_write | :moved_here { @note_stray(file, now) }
     return
   }
 
@@ -92,9 +96,7 @@ fn Watcher.note_change(edit self, change: unix.Change) {
     @unclosed.swap_remove(name)
   }
 
-  now = Clock.monotonic()
   match change.kind {
-    // A file that's linked into the folder is only reported as created.
     :written | :closed_after_write | :moved_here | :created => @start_wait(name, now)
     // The file may have become readable.
     :metadata_changed => if not @arrivals.has(name) { @start_wait(name, now) }
@@ -106,6 +108,13 @@ fn Watcher.note_change(edit self, change: unix.Change) {
     }
     :unreadable | :watch_ended | :events_lost => {}
   }
+}
+
+// A file that's closed soon after it was created needs only one warning.
+fn Watcher.note_stray(edit self, file: Str, now: MonotonicTime) {
+  if @last_stray is some((last, warned_at)) and last == file and now - warned_at < 1s { return }
+  @last_stray = (copy file, now)
+  warn_of_stray(file)
 }
 
 fn Watcher.note_every_file(edit self) {
