@@ -43,7 +43,7 @@ SPEC.md is a brief, so these were decided without the owner.
   one reason if it isn't UTF-8 or valid CSV, lacks `key` or `amount`, or has a value in a column with
   no name. The log has the first reason and the number of others.
 - A report lists each class in the order of its keys. It shows a control character, an unusual space
-  or a common invisible character as an escape, such as `\u{a0}`.
+  or an invisible character as an escape, such as `\u{a0}`.
 - An empty or unreadable file, a link, a pipe, a subfolder's files and a file with another kind of
   name get a warning in the log and no report. A name that starts with a dot gets neither.
 - A file that's left open gets a warning each minute, and later revisions go ahead without it.

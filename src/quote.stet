@@ -1,10 +1,11 @@
 // Writes a sender's text so that it can't pass for part of a report, and so that a difference in
 // spacing or in an invisible character can be seen.
+import unicode
 
 fn is_hard_to_see(char: Char) -> Bool {
   char.is_unsafe_to_print()
     or (char.is_space() and char != ' ')
-    or Int(char) is 0xad | 0x200b..=0x200d | 0x2060 | 0xfeff
+    or unicode.is_default_ignorable(char)
 }
 
 pub fn always(text: Str) -> Text {
