@@ -13,6 +13,8 @@ fn Archive.entry_folder(self, batch: Str, entry: Entry) -> Path {
   "{@top}/{batch}/{entry.folder_name()}"
 }
 
+fn Archive.draft_folder(self) -> Path { "{@top}/.draft" }
+
 fn copy_in(folder: Path) -> Path { "{folder}/revision.csv" }
 fn report_in(folder: Path) -> Path { "{folder}/report.txt" }
 
@@ -60,7 +62,18 @@ pub fn Archive.add(self, batch: Str, entry: Entry, contents: [u8], report: Str) 
     }
   }
 
-  draft: Path = "{@top}/.draft"
+  // Nothing but the draft is removed or written to, and what's saved there isn't changed afterward.
+  claim never uses files except [io.remove_tree, io.make_folders, io.save, io.rename_new]
+  claim before io.remove_tree(path, _) { path == @draft_folder() and io.save never called }
+  claim before io.make_folders(path, _) { path == @draft_folder() or path == @batch_folder(batch) }
+  claim before io.save(path, saved, _) {
+    (path == copy_in(@draft_folder()) and saved == contents)
+      or (path == report_in(@draft_folder()) and saved == report.bytes)
+  }
+
+  claim before io.rename_new(from, _, _) { from == @draft_folder() }
+
+  draft = @draft_folder()
   io.remove_tree(draft)
   io.make_folders(draft)
   io.save(copy_in(draft), contents)

@@ -10,7 +10,7 @@ import ./watcher
 
 // Nothing but the proved path adds an entry, and so moves a baseline.
 claim never uses Archive.add except [intake.handle]
-claim never uses files except [files.read, Archive.add, io.make_folders, io.lock]
+claim never uses files except [files.read, Archive.add, lock_reports]
 
 // Watches a folder for revisions of payment batches, and reports what each one changes.
 data Options {
@@ -25,16 +25,23 @@ Options is cli.Cli {
 
 type Settle = Duration where it >= 0s
 
+fn lock_reports(reports: Path) -> io.Lock {
+  // An entry is known by its folder's name alone, so making a folder below this one could add one.
+  claim never uses files except [io.make_folders, io.lock]
+  claim before io.make_folders(path, _) { path == reports }
+
+  io.make_folders(reports)
+  io.lock("{reports}/", 0s) catch io.Error { reason: :busy, .. } {
+    fail error.other("another batchdiff is using REPORTS")
+  }
+}
+
 fn run(drop: Path, reports: Path, settle: Duration) {
   if io.is_within(reports, drop) or io.is_within(drop, reports) {
     fail error.other("neither DROP nor REPORTS may be inside the other")
   }
 
-  io.make_folders(reports)
-  _lock = io.lock("{reports}/", 0s) catch io.Error { reason: :busy, .. } {
-    fail error.other("another batchdiff is using REPORTS")
-  }
-
+  _lock = lock_reports(reports)
   watcher.run(drop, Archive { top: reports }, settle)
 }
 
