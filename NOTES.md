@@ -9,11 +9,33 @@ SPEC.md is a brief, so these were decided without the owner.
   two decimal places. A `currency` column is compared like any other, but doesn't split the total.
 - **Can an amount be zero or negative?** Both are accepted, since a batch may hold a reversal.
 - **Could a unit write 1.000 for a thousand?** The point is taken to be the decimal mark, and zeros
-  after the cents are allowed, so that's read as 1.00 and isn't rejected.
+  after the cents are allowed, so that's read as 1.00 and isn't rejected. The alternative is to
+  reject more than two decimal places.
 - **What if a revision arrives after a later one was accepted?** It's rejected, so that old figures
-  never replace new ones.
+  never replace new ones. So after r22 is sent in mistake for r2, the unit has to go on from r23.
 - **What if a unit sends other contents under the baseline's own number?** That's compared and
   accepted like any new revision, so that the team sees what changed.
+- **How can the differ tell that a file is whole?** It goes by the file being closed and left alone.
+  So an upload that breaks off is judged as it stands, and 2500 cut to 25 is accepted. Linux also
+  only tells root and a file's owner whether it's open. So another user's upload that began before
+  the differ started, or before Linux last dropped change events, may be judged in part if it pauses
+  for the settle time. It gets another report when it's complete. Neither can happen to a file
+  that's sent under a hidden name and then renamed. The alternative is to require that, or a closing
+  row with the count and the total.
+- **Are keys that only look alike the same key?** They aren't, so `P1`, `p1` and `P1` with an
+  invisible character are three payments. So are the two ways that Unicode has to write `ü`, which a
+  report shows alike. The alternative is to reject such keys as repeated.
+- **Must a repeated key be named in a file that isn't valid CSV?** Only the fault in the CSV is
+  given, so the key is named once the unit has mended that. The alternative is to guess at the rows.
+- **Can the folder of reports be trusted not to change?** It's the only record. If a batch's newest
+  folder is removed or renamed, the accepted one before it becomes the baseline, and an edited copy
+  is taken as it stands. The alternative is a second record, with checksums, that's kept elsewhere.
+- **Must every verdict be in the log?** One is logged after its report is saved, so a crash or a
+  disk error between the two leaves a report with no verdict in the log. The alternative is to log
+  first, and at times log a verdict twice, or one that was never saved.
+- **Is there a largest file or column name?** There's no limit but memory. A report repeats a
+  column's name for each added or removed payment, so a name of 100 KB on 5,000 rows makes a report
+  of 500 MB. The alternative is a limit on each.
 
 ## Rules that must always hold
 1. Every payment in either revision is listed exactly once, as added, removed, amended or unchanged.
@@ -38,21 +60,18 @@ SPEC.md is a brief, so these were decided without the owner.
   Otherwise keys, batch names and cells are compared exactly.
 - Amounts are compared as numbers, so 10 is 10.00. One is rejected if it has a fraction of a cent, a
   comma, an inner space or an exponent, or doesn't fit in 64 bits of cents.
-- A column that a revision lacks counts as empty cells, and the order of rows and columns is ignored.
+- A column that a revision lacks counts as empty cells, and the order of rows and columns is
+  ignored.
 - A rejection lists every repeated key, missing key and bad amount. But a file is rejected for that
-  one reason if it isn't UTF-8 or valid CSV, lacks `key` or `amount`, or has a value in a column with
-  no name. The log has the first reason and the number of others.
+  one reason if it isn't UTF-8 or valid CSV, lacks `key` or `amount`, or has a value in a column
+  with no name. The log has the first reason and the number of others.
 - A report lists each class in the order of its keys. It shows a control character, an unusual space
   or an invisible character as an escape, such as `\u{a0}`.
-- An empty or unreadable file, a link, a pipe, a subfolder's files and a file with another kind of
-  name get a warning in the log and no report. A name that starts with a dot gets neither.
+- An empty or unreadable file, a link, a pipe, a subfolder and a file with another kind of name get
+  a warning in the log and no report, and so does whatever lands in a subfolder. A name in the drop
+  folder that starts with a dot gets neither.
 - A file that's left open gets a warning each minute, and later revisions go ahead without it.
-- Linux only tells root and a file's owner whether it's open. So another user's upload that began
-  before the differ started, or before Linux last dropped change events, may be read in part if it
-  pauses for the settle time. It gets another report when it's complete.
-- A verdict is logged after its report is saved, so a crash or a disk error between the two leaves a
-  report with no verdict in the log.
-- If a report can't be saved, a revision doesn't fit in memory, or a batch's baseline is unreadable or
-  its folders are out of sequence, that's logged and tried again each minute. The batch's later
+- If a report can't be saved, a revision doesn't fit in memory, or a batch's baseline is unreadable
+  or its folders are out of sequence, that's logged and tried again each minute. The batch's later
   revisions wait until that works or the file is removed, and other batches go on.
 - Neither folder may be inside the other, and only one differ may use a folder of reports.

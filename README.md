@@ -37,8 +37,8 @@ The report is:
     Unchanged: 1 payment (0.00)
       P1  100.00
 
-- **A revision** is a UTF-8 CSV file named `BATCH.rN.csv`. It has the columns `key` and `amount`, and
-  any others. It's read once it has been closed and left alone for two seconds, or for the time
+- **A revision** is a UTF-8 CSV file named `BATCH.rN.csv`. It has the columns `key` and `amount`,
+  and any others. It's read once it has been closed and left alone for two seconds, or for the time
   that `--settle` gives. The safest way to send one is under a name that starts with a dot, and then
   to rename it. The drop folder is never changed.
 - **Each revision gets a folder** under reports, whose name ends in `accepted` or `rejected`. It has
@@ -47,8 +47,8 @@ The report is:
   reports.
 - **The log,** on standard error, gives each revision's batch, verdict and reason.
 - **It can be stopped at any time,** and catches up when it's started again. It exits with 1 if it
-  can't start or can no longer watch the drop folder, or within a minute if either folder is removed,
-  moved or replaced. It exits with 2 for a wrong command line.
+  can't start or can no longer watch the drop folder, or within a minute if either folder is
+  removed, moved or replaced. It exits with 2 for a wrong command line.
 
 Revisions are held in memory. Comparing two of a million payments each, with five columns, takes a
 few seconds and about 1.8 GB. A file that needs more than the machine has is named in the log, and
@@ -79,18 +79,20 @@ out a panic, and they rely on the claims of Stet's own libraries.
 - **Saving.** Unless handling it fails, which is logged and tried again, a file that the watcher
   hands on gets one new entry, or none if it's the same as when its name was last handled. The entry
   is renamed into place only after the file's copy and the report on its verdict have been saved and
-  synced, and no other code adds one. The retry, and surviving a crash, are only tested.
+  synced, and no other code adds one. Nothing but the draft of that entry is ever written over or
+  removed. How the paths are spelled, the retry and surviving a crash are only tested.
 
 ## What's only tested
 Besides those gaps, the text of the reports and the log isn't proved, nor is noticing files, their
-names and their order.
+names and their order, or telling when a file is finished or a folder is lost.
 
 - Drawn CSV files are read back, with quotes, line breaks, blank rows and columns in any order.
 - Reports are compared with a model (src/model.tests), on drawn pairs of revisions.
 - Drawn histories of two batches run through the real main on a simulated machine, with rejected,
   late, re-sent and withdrawn revisions, restarts, power cuts and full disks. Every saved file is
   compared with a model (src/model_folders.tests). Fixed histories also fail partway through saving.
-- The scripts in test/ run the built program on real files.
+- An upload begins at each step of reading a file, and either folder is lost in five ways.
+- The scripts in test/ run the built program on real files, and on files too large for its memory.
 
 At run time it checks that a batch's folders have no gap, and that the baseline's copy is still a
 valid batch. It doesn't notice if the newest folder is removed, or if a copy is edited and stays
