@@ -4,10 +4,12 @@ import system { FakeDisk, FakeLog }
 
 with Fs, Disk, FileInfo, FileControl = FakeDisk.new(), Log = FakeLog.new()
 
-fn send(file: Str, rows: Str) {
+fn send_file(file: Str, contents: Str) {
   name = FileName.parse(file) else panic("the test's name is valid")
-  handle(Archive { top: "out" }, name, "key,amount\n{rows}")
+  handle(Archive { top: "out" }, name, contents)
 }
+
+fn send(file: Str, rows: Str) { send_file(file, "key,amount\n{rows}") }
 
 fn entries() -> Text { io.list_names("out/rent").join(" ") }
 fn report_in(folder: Str) -> Text { io.read_text("out/rent/{folder}/report.txt") }
@@ -76,4 +78,58 @@ test "a history that can't be listed isn't taken for an empty one" {
   expect send("rent.r2.csv", "A,2\n") fails io.Error { reason: :denied, .. }
   file_details.chmod("out/rent", 0o700)
   expect entries() == "0001-r1-accepted"
+}
+
+fn problems_in(folder: Str) -> List<Text> {
+  report_in(folder).lines()[4..].map(line => line.trim())
+}
+
+const cut_off = "the file doesn't end with a line break, so it may be cut off"
+
+test "an upload that breaks off is rejected, and doesn't hide the next revision's change" {
+  send_file("rent.r1.csv", "key,iban,amount\nP1,DE11,100\nP2,DE22,2500\nP3,DE33,70\n")
+  send_file("rent.r2.csv", "key,iban,amount\nP1,DE11,100\nP2,DE22,25")
+  send_file("rent.r3.csv", "key,iban,amount\nP1,DE11,100\nP2,DE22,2500\nP3,GB99,70\n")
+  expect entries() == "0001-r1-accepted 0002-r2-rejected 0003-r3-accepted"
+  expect problems_in("0002-r2-rejected") == [cut_off]
+  expect report_in("0003-r3-accepted") == """
+    Batch rent, revision 3: accepted
+    Compared with: revision 1 (0001-r1-accepted)
+
+    Payments: 3 -> 3 (0)
+    Total: 2670.00 -> 2670.00 (0.00)
+
+    Added: 0 payments (0.00)
+
+    Removed: 0 payments (0.00)
+
+    Amended: 1 payment (0.00)
+      P3
+        iban: "DE33" -> "GB99"
+
+    Unchanged: 2 payments (0.00)
+      P1  100.00
+      P2  2500.00
+
+    """
+}
+
+test "a missing line break comes after the problems in the rows" {
+  send("rent.r1.csv", "P1,1\nP2,x\nP1,2")
+  expect problems_in("0001-r1-rejected") == [
+    "key P1 is repeated, on lines 2, 4",
+    `line 3 has "x" where an amount such as 1250.00 belongs`,
+    cut_off,
+  ]
+}
+
+test "a header needs a line break too, CR LF is one, and invalid CSV keeps its one reason" {
+  send_file("rent.r1.csv", "key,amount")
+  send_file("rent.r2.csv", "key,iban,amount\nP1,DE11,100\nP2,DE")
+  send_file("rent.r3.csv", "key,amount\r\nP1,5\r\n")
+  expect entries() == "0001-r1-rejected 0002-r2-rejected 0003-r3-accepted"
+  expect problems_in("0001-r1-rejected") == [cut_off]
+  expect problems_in("0002-r2-rejected") == [
+    "the file isn't valid CSV: a row has a different number of cells than the header, on line 3",
+  ]
 }
