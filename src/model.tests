@@ -101,14 +101,17 @@ pub fn Sheet.row(self, key: Key, slot: Slot) -> Text {
   @line(key.sent, slot.amount_cell(), field => slot.values[Int(field)].sent)
 }
 
-pub fn Sheet.file(self) -> Text {
-  var file = @line("key", "amount", field => field.header)
+// The header and then the rows, each with its line break.
+pub fn Sheet.records(self) -> List<Text> {
+  var records: List<Text> = [@line("key", "amount", field => field.header)]
   for key in Key.all.sorted_by(key => @slots[Int(key)]?.rank else 0) {
-    if @slots[Int(key)] is some(slot) { file.add(@row(key, slot)) }
+    if @slots[Int(key)] is some(slot) { records.push(@row(key, slot)) }
   }
 
-  file
+  records
 }
+
+pub fn Sheet.file(self) -> Text { @records().join("") }
 
 // A column that the file lacks counts as empty cells.
 fn Sheet.value(self, slot: Slot, field: Field) -> Value {

@@ -64,6 +64,9 @@ pub fn judge(number: Int, contents: [u8], baseline: Baseline?) -> Verdict {
     }
   }
 
+  // A file that stops partway through a line is never accepted.
+  claim if result is :accepted(_) { contents.last() == '\n' }
+
   // Old figures never replace newer ones.
   claim if result is :accepted(_) and baseline is some(last) {
     number >= last.entry.revision.number

@@ -1,3 +1,4 @@
+import ./model { Sheet }
 import ./revision { Revision }
 
 // Returns the report on a revision of a batch whose baseline is revision 2.
@@ -38,4 +39,19 @@ test "a repeated key is named, whatever the revision's number" {
 test "a revision that arrives after a later one is rejected" {
   expect report_on(1, "key,amount\nA,3\n")
     .ends_with("Problems:\n  the later revision 2 has already been accepted\n")
+}
+
+// A cut may fall inside a character, between CR and LF, or after a line break in a quoted cell.
+test "wherever a file is cut, it's accepted only if its last row is whole" (
+  sheet: Sheet,
+  uses_crlf: Bool,
+) {
+  var arrived = List<u8>()
+  for record in sheet.records() {
+    sent = record.replace("\n", if uses_crlf { "\r\n" } else { "\n" })
+    for index, byte in sent.bytes {
+      arrived.push(byte)
+      expect (judge(1, arrived, none) is :accepted(_)) == (index == sent.size - 1)
+    }
+  }
 }
