@@ -15,13 +15,6 @@ SPEC.md is a brief, so these were decided without the owner.
   never replace new ones. So after r22 is sent in mistake for r2, the unit has to go on from r23.
 - **What if a unit sends other contents under the baseline's own number?** That's compared and
   accepted like any new revision, so that the team sees what changed.
-- **How can the differ tell that a file is whole?** It goes by the file being closed and left alone.
-  So an upload that breaks off is judged as it stands, and 2500 cut to 25 is accepted. Linux also
-  only tells root and a file's owner whether it's open. So another user's upload that began before
-  the differ started, or before Linux last dropped change events, may be judged in part if it pauses
-  for the settle time. It gets another report when it's complete. Neither can happen to a file
-  that's sent under a hidden name and then renamed. The alternative is to require that, or a closing
-  row with the count and the total.
 - **Are keys that only look alike the same key?** They aren't, so `P1`, `p1` and `P1` with an
   invisible character are three payments. So are the two ways that Unicode has to write `ü`, which a
   report shows alike. The alternative is to reject such keys as repeated.
@@ -47,6 +40,7 @@ SPEC.md is a brief, so these were decided without the owner.
    field that differs is left out.
 6. Each revision gets one report, and the baseline never moves without one, whenever the differ is
    stopped or the power fails.
+7. A file that stops partway through a line is never accepted.
 
 ## Other rules
 - A batch's first accepted revision is compared with an empty one, so all its payments are added.
@@ -62,14 +56,19 @@ SPEC.md is a brief, so these were decided without the owner.
   comma, an inner space or an exponent, or doesn't fit in 64 bits of cents.
 - A column that a revision lacks counts as empty cells, and the order of rows and columns is
   ignored.
-- A rejection lists every repeated key, missing key and bad amount. But a file is rejected for that
-  one reason if it isn't UTF-8 or valid CSV, lacks `key` or `amount`, or has a value in a column
-  with no name. The log has the first reason and the number of others.
+- A rejection lists every repeated key, missing key and bad amount, and last of all a missing line
+  break at the end. But a file is rejected for that one reason if it isn't UTF-8 or valid CSV, lacks
+  `key` or `amount`, has a value in a column with no name, or is late and has nothing wrong in its
+  rows. The log has the first reason and the number of others.
 - A report lists each class in the order of its keys. It shows a control character, an unusual space
   or an invisible character as an escape, such as `\u{a0}`.
 - An empty or unreadable file, a link, a pipe, a subfolder and a file with another kind of name get
   a warning in the log and no report, and so does whatever lands in a subfolder. A name in the drop
   folder that starts with a dot gets neither.
+- Units needn't rename files into place. But Linux only tells root and a file's owner whether it's
+  open. So another user's upload that began before the differ started, or before Linux last dropped
+  change events, may be judged in part if it pauses for the settle time. It gets another report
+  when it's complete.
 - A file that's left open gets a warning each minute, and later revisions go ahead without it.
 - If a report can't be saved, a revision doesn't fit in memory, or a batch's baseline is unreadable
   or its folders are out of sequence, that's logged and tried again each minute. The batch's later

@@ -41,6 +41,9 @@ The report is:
   and any others. It's read once it has been closed and left alone for two seconds, or for the time
   that `--settle` gives. The safest way to send one is under a name that starts with a dot, and then
   to rename it. The drop folder is never changed.
+- **It has to end with a line break,** LF or CR LF, or it's rejected, since it may be cut off. A cut
+  exactly between two rows can't be seen: that file is accepted, and the rows after the cut show as
+  removed.
 - **Each revision gets a folder** under reports, whose name ends in `accepted` or `rejected`. It has
   report.txt and a copy of the file. The last accepted one is the baseline, so don't edit or remove
   them. To retire a batch, remove its files from the drop folder, and then its whole folder of

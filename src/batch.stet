@@ -4,15 +4,20 @@ import ./payment { Payment, Payments }
 import ./rejection { Problem, Rejection }
 import ./rows { Row }
 
-pub fn read(contents: [u8]) -> Payments {
+// A file that arrives is read strictly. A baseline is read leniently, because an earlier version of
+// the differ may have accepted it without a last line break.
+pub type Rules = strict | lenient
+
+pub fn read(contents: [u8], rules: Rules = :strict) -> Payments {
   claim if rows.read(contents) fails _ { fails }
   claim if rows.read(contents) returns sent {
-    succeeds == is_acceptable(sent)
+    succeeds == (is_acceptable(sent) and (rules == :lenient or contents.last() == '\n'))
       and (if succeeds { are_payments_of(result, sent) })
       and (if fails Rejection(rejection) { names_repeats(rejection.problems, sent) })
   }
 
-  by_key(rows.read(contents))
+  is_cut_off = rules == :strict and contents.last() != '\n'
+  by_key(rows.read(contents), is_cut_off)
 }
 
 pub spec fn is_repeated(sent: [Row], key: Text) -> Bool {
@@ -81,9 +86,9 @@ fn repeated_keys(sent: [Row]) -> List<Problem> {
   problems
 }
 
-// A rejection lists every problem, with the repeated keys first.
-fn by_key(sent: [Row]) -> Payments {
-  claim succeeds == is_acceptable(sent)
+// A rejection lists every problem, with the repeated keys first and a missing line break last.
+fn by_key(sent: [Row], is_cut_off: Bool) -> Payments {
+  claim succeeds == (is_acceptable(sent) and not is_cut_off)
   claim if succeeds { are_payments_of(result, sent) }
   claim if fails Rejection(rejection) { names_repeats(rejection.problems, sent) }
 
@@ -108,6 +113,7 @@ fn by_key(sent: [Row]) -> Payments {
     }
   }
 
+  if is_cut_off { problems.push(:cut_off) }
   if not problems.is_empty() { fail Rejection { problems } }
   payments
 }

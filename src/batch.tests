@@ -39,3 +39,9 @@ test "a damaged file is read or rejected, and never crashes or hangs" (
     () => problems_in(contents),
   )
 }
+
+test "a file whose rows can't be read has one problem, with or without its last line break" {
+  file = each("key,sum\nA,1", "key,amount,\nA,1,2", "key,amount\nA,\"1", "key,amount\nA,1\nB")
+  expect problems_in(file).size == 1 and problems_in(file) == problems_in("{file}\n")
+  expect problems_in(concat(["key,amount\n", [0xc3]])) == ["the file isn't UTF-8 text"]
+}

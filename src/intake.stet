@@ -38,7 +38,7 @@ pub fn handle(reports: Archive, name: FileName, contents: [u8]) {
           and if baseline is some(used) {
             any Archive.contents(_, _, entry) returned saved {
               entry == used.entry
-                and batch.read(saved) returns payments
+                and batch.read(saved, :lenient) returns payments
                 and identical(used.payments, payments)
             }
           }
@@ -105,7 +105,10 @@ pub fn handle(reports: Archive, name: FileName, contents: [u8]) {
 fn load_baseline(reports: Archive, batch_name: Str, last_accepted: Entry?) -> Baseline? {
   entry = try last_accepted
   saved = reports.contents(batch_name, entry)
-  payments = batch.read(saved) catch _ { fail DamagedBaseline { folder: entry.folder_name() } }
+  payments = batch.read(saved, :lenient) catch _ {
+    fail DamagedBaseline { folder: entry.folder_name() }
+  }
+
   Baseline { entry, payments }
 }
 

@@ -133,3 +133,18 @@ test "a header needs a line break too, CR LF is one, and invalid CSV keeps its o
     "the file isn't valid CSV: a row has a different number of cells than the header, on line 3",
   ]
 }
+
+// Saves an entry as the first version of the differ did.
+fn plant_old_entry(folder: Str, contents: Str) {
+  io.make_folders("out/rent/{folder}")
+  io.save("out/rent/{folder}/revision.csv", contents)
+  io.save("out/rent/{folder}/report.txt", "")
+}
+
+test "an old baseline with no last line break is read as it was then" {
+  plant_old_entry("0001-r1-accepted", "key,amount\nP2,7")
+  send("rent.r1.csv", "P2,7")
+  send("rent.r2.csv", "P2,8\n")
+  expect entries() == "0001-r1-accepted 0002-r2-accepted"
+  expect report_in("0002-r2-accepted").contains("Total: 7.00 -> 8.00 (+1.00)")
+}

@@ -12,14 +12,19 @@ pub table Revision | label: Str | number: Int {
   ten              | "r10"      | 10
 }
 
-pub type Flaw = repeats(Key, Slot) | not_utf8
+pub type Flaw = repeats(Key, Slot) | not_utf8 | cut_off
 
-// `problem` is the reason that the file has to be rejected for, if there is one.
+// `problem` is the reason that the file has to be rejected for even if it's late, if there is one.
 data Upload { contents: List<u8>, sheet: Sheet, problem: Text? }
 
 fn Upload.new(take sheet: Sheet, flaw: Flaw?) -> Upload {
   match flaw {
     none => Upload { contents: sheet.file().into_bytes(), sheet, problem: none }
+    some(:cut_off) => Upload {
+      contents: concat([sheet.file().trim_suffix("\n")]),
+      sheet,
+      problem: none,
+    }
     some(:not_utf8) => Upload {
       contents: concat([sheet.file(), [0xff]]),
       sheet,
@@ -104,6 +109,10 @@ fn BatchState.handle(edit self, batch: Batch, revision: Revision, upload: Upload
     if problem is none and revision.number < last.number {
       problem = "the later revision {last.number} has already been accepted"
     }
+  }
+
+  if problem is none and not upload.contents.ends_with("\n") {
+    problem = "the file doesn't end with a line break, so it may be cut off"
   }
 
   outcome = if problem is none { "accepted" } else { "rejected" }

@@ -25,10 +25,12 @@ spec fn payments_of(baseline: Baseline?) -> Payments {
 }
 
 pub fn judge(number: Int, contents: [u8], baseline: Baseline?) -> Verdict {
-  // A revision is accepted exactly when its rows can be read, they're acceptable and it isn't late.
+  // A revision is accepted exactly when its rows can be read, they're acceptable, it ends with a
+  // line break and it isn't late.
   claim if rows.read(contents) fails _ { result is :rejected(_) }
   claim if rows.read(contents) returns sent {
-    (result is :accepted(_)) == (batch.is_acceptable(sent) and not is_late(number, baseline))
+    (result is :accepted(_))
+      == (batch.is_acceptable(sent) and contents.last() == '\n' and not is_late(number, baseline))
   }
 
   // A rejection names every repeated key and no other, even if the revision is also late.
@@ -72,13 +74,20 @@ pub fn judge(number: Int, contents: [u8], baseline: Baseline?) -> Verdict {
     number >= last.entry.revision.number
   }
 
-  payments = batch.read(contents) catch rejected { return :rejected(rejected) }
-  last = baseline else return :accepted(diff.compare(Map(), payments))
-  if number < last.entry.revision.number {
-    return :rejected(Rejection.of(:superseded(last.entry.revision.number)))
+  late = lateness(number, baseline)
+  payments = batch.read(contents) catch rejected {
+    // If nothing is wrong in a late file's rows, being late is its one reason.
+    return :rejected(if rejected.problems is [:cut_off] { late else rejected } else { rejected })
   }
 
+  if late is some(rejected) { return :rejected(rejected) }
+  last = baseline else return :accepted(diff.compare(Map(), payments))
   :accepted(diff.compare(last.payments, payments))
+}
+
+fn lateness(number: Int, baseline: Baseline?) -> Rejection? {
+  accepted = (try baseline).entry.revision.number
+  if number < accepted { Rejection.of(:superseded(accepted)) } else { none }
 }
 
 pub fn Verdict.outcome(self) -> Outcome {

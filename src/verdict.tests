@@ -36,8 +36,8 @@ test "a repeated key is named, whatever the revision's number" {
     """
 }
 
-test "a revision that arrives after a later one is rejected" {
-  expect report_on(1, "key,amount\nA,3\n")
+test "a revision that arrives after a later one is rejected, for that reason alone" {
+  expect report_on(1, each("key,amount\nA,3\n", "key,amount\nA,3"))
     .ends_with("Problems:\n  the later revision 2 has already been accepted\n")
 }
 

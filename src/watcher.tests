@@ -62,7 +62,7 @@ test "a write is noticed even if it's behind a long queue of other changes" {
     FileInfo.has_writer_in.answer_next(:unknown)
     Watch.after(0s, :closed_after_write, "drop/rent.r1.csv")
     _ = tasks.sleep(1s)
-    Fs.files["drop/rent.r1.csv"] = copy "key,amount\nA,1\nB,2".bytes
+    Fs.files["drop/rent.r1.csv"] = copy "key,amount\nA,1\nB,2\n".bytes
 
     // Linux gives its queue a part at a time. These parts come once the file's wait is over.
     some(:ok(id)) = Watch.add.calls[0].result else panic("the drop folder is watched")
