@@ -348,6 +348,49 @@ test "whenever a unit writes, only a file that it has finished is judged" with s
   })
 }
 
+// Writes over a saved copy, and puts its time back.
+fn edit_copy(folder: Str, contents: Str) {
+  on_machine(() => {
+    path: Path = "out/rent/{folder}/revision.csv"
+    before = io.stat(path) else panic("the copy was saved")
+    file = io.open_to_write(path)
+    file.write_at(0, contents)
+    file.close()
+    file_details.set_times(path, before.modified, before.modified)
+    expect io.stat(path) == before
+  })
+}
+
+test "an edited baseline holds up its batch until the right bytes are back" with scenarios {
+  (accepted, edited) = ("key,iban,amount\nP1,00123,100\n", "key,iban,amount\nP1,99999,100\n")
+  is_stopped_for_edit = each(false, true)
+  with_drop_folder(() => {
+    var differ = start_differ()
+    write_file("drop/rent.r1.csv", accepted)
+    wait(3s)
+    if is_stopped_for_edit { stop(differ, :terminated) }
+    edit_copy("0001-r1-accepted", edited)
+    write_file("drop/rent.r2.csv", edited)
+    if is_stopped_for_edit { differ = start_differ() }
+    send("tax.r1.csv", "A,1\n")
+    wait(150s)
+    expect saved_reports() == ["out/rent/0001-r1-accepted/report.txt"]
+    expect total_in("tax/0001-r1-accepted") == "Total: 0.00 -> 1.00 (+1.00)"
+    errors =
+      differ.stderr().lines().filter(line => line.starts_with("error")).map(line => copy line)
+    expect errors.size == 3
+    expect errors.all(line => line.contains("rent") and line.contains("0001-r1-accepted"))
+
+    edit_copy("0001-r1-accepted", accepted)
+    wait(1m)
+    expect saved_reports()
+      == ["out/rent/0001-r1-accepted/report.txt", "out/rent/0002-r2-accepted/report.txt"]
+    expect (read_file("out/rent/0002-r2-accepted/report.txt") else "").contains(
+      "Amended: 1 payment (0.00)\n  P1\n    iban: \"00123\" -> \"99999\"\n"
+    )
+  })
+}
+
 type Edits = List<Edit> where it.size <= 3
 
 type Action =
