@@ -8,7 +8,7 @@ import server/scenarios {
   set_disk_fault, start_command, wait, write_file,
 }
 import ./model { Edit, Key, Sheet, Slot }
-import ./model_folders { Batch, Flaw, Folders, Revision }
+import ./model_folders { Batch, Damage, Flaw, Folders, Revision }
 
 fn with_drop_folder(scene: fn()) {
   scenarios.run(main, autostart: false, files: [("drop/.keep", "")], scene)
@@ -405,7 +405,10 @@ type Stop = terminated | killed | power_cut
 // What the differ goes through while some files land.
 type Upset = down(Stop) | stopped_before_settling(Stop) | disk_full
 
-data Round { actions: Actions, upset: Upset? }
+data CopyEdit { batch: Batch, back: u8, damage: Damage }
+
+// A copy is edited before the round's files land, and any are restored after them.
+data Round { copy_edit: CopyEdit?, actions: Actions, upset: Upset?, restores_copies: Bool }
 type Rounds = List<Round> where it.size <= 8
 
 fn path_of(batch: Batch, revision: Revision) -> Text { "drop/{batch}.{revision.label}.csv" }
@@ -442,7 +445,8 @@ fn expect_saved(expected: Folders) {
   saved = main_host().edit_disk(disk => copy disk.files)
   expect saved.keys().filter(path => path.starts_with("out/")).sorted()
     == expected.saved.keys().sorted()
-  for path, contents in expected.saved {
+  for path, original in expected.saved {
+    contents = expected.edited.get(path) else original
     expect saved[path].utf8_lossy() == contents.utf8_lossy() and saved[path] == contents
   }
 }
@@ -455,6 +459,11 @@ test "in any history, each report is against the last accepted revision" (
     var expected = Folders.new(first), differ = start_differ()
     for round in rounds {
       if round.upset is some(:down(how)) { stop(differ, how) }
+      if round.copy_edit is some(change) {
+        expected.edit_copy(change.batch, change.back, change.damage)
+        for path, contents in expected.edited { write_file(path, contents) }
+      }
+
       for action in round.actions { act(edit expected, action) }
       match round.upset {
         none => {}
@@ -474,6 +483,13 @@ test "in any history, each report is against the last accepted revision" (
       wait(5s)
       expected.catch_up()
       expect_saved(expected)
+      if round.restores_copies {
+        for path, _ in expected.edited { write_file(path, expected.saved[path]) }
+        expected.restore_copies()
+        wait(65s)
+        expected.catch_up()
+        expect_saved(expected)
+      }
     }
   })
 }

@@ -55,8 +55,13 @@ data BatchState {
   reports: Int = 0,
 }
 
-// `saved` has every file that the differ should have saved, by its path.
-pub type Folders { batches: [BatchState; 2], pub readonly saved: Map<Text, List<u8>> = Map() }
+// `saved` has every file that the differ should have saved, by its path, and `edited` has the
+// copies that someone has changed since.
+pub type Folders {
+  batches: [BatchState; 2],
+  pub readonly saved: Map<Text, List<u8>> = Map(),
+  pub readonly edited: Map<Text, List<u8>> = Map(),
+}
 
 // Each unit starts from this sheet.
 pub fn Folders.new(first: Sheet) -> Folders {
@@ -85,10 +90,35 @@ pub fn Folders.withdraw(edit self, batch: Batch, revision: Revision) {
   @batches[Int(batch)].dropped.swap_remove(revision)
 }
 
-// Reports on each dropped file that has changed since it was last handled.
+pub type Damage = emptied | saved_with_crlf | blank_row_added | byte_changed(at: u16, to: u8)
+
+// Edits one of the batch's saved copies, counting back from the newest.
+pub fn Folders.edit_copy(edit self, batch: Batch, back: u8, damage: Damage) {
+  copies = @saved.keys().filter(path => path.starts_with("out/{batch}/") and path.ends_with(".csv"))
+  if copies.is_empty() { return }
+  path = copies[copies.size - 1 - Int(back) % copies.size]
+  var contents = @saved[path]
+  match damage {
+    :emptied => contents.clear()
+    :saved_with_crlf => contents = contents.replace("\n", "\r\n")
+    :blank_row_added => contents.push('\n')
+    :byte_changed(at, to) => contents[Int(at) % contents.size] = to
+  }
+
+  if contents != @saved[path] { @edited[path] = contents }
+}
+
+pub fn Folders.restore_copies(edit self) { @edited.clear() }
+
+// Reports on each dropped file that has changed since it was last handled, unless its batch's
+// baseline has been edited.
 pub fn Folders.catch_up(edit self) {
   for batch in Batch.all {
     edit state = @batches[Int(batch)]
+    if state.baseline is some(last) and @edited.has("out/{batch}/{last.folder}/revision.csv") {
+      continue
+    }
+
     for revision in Revision.all {
       upload = copy state.dropped.get(revision) else continue
       if state.handled.get(revision) == upload.contents { continue }
