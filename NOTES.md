@@ -20,9 +20,6 @@ SPEC.md is a brief, so these were decided without the owner.
   report shows alike. The alternative is to reject such keys as repeated.
 - **Must a repeated key be named in a file that isn't valid CSV?** Only the fault in the CSV is
   given, so the key is named once the unit has mended that. The alternative is to guess at the rows.
-- **Can the folder of reports be trusted not to change?** It's the only record. If a batch's newest
-  folder is removed or renamed, the accepted one before it becomes the baseline, and an edited copy
-  is taken as it stands. The alternative is a second record, with checksums, that's kept elsewhere.
 - **Must every verdict be in the log?** One is logged after its report is saved, so a crash or a
   disk error between the two leaves a report with no verdict in the log. The alternative is to log
   first, and at times log a verdict twice, or one that was never saved.
@@ -33,7 +30,8 @@ SPEC.md is a brief, so these were decided without the owner.
 ## Rules that must always hold
 1. Every payment in either revision is listed exactly once, as added, removed, amended or unchanged.
 2. A revision that repeats a key is rejected in full, and the key is named.
-3. A revision is compared with the last accepted one. A rejected one never becomes the baseline.
+3. A revision is compared with exactly what was last accepted, and never with a copy edited since,
+   apart from the limits in README.md. A rejected one never becomes the baseline.
 4. The new total minus the old total equals the added amounts, minus the removed amounts, plus the
    amount differences of the amended payments.
 5. An amended payment lists at least one field, every field that it lists really differs, and no
@@ -49,7 +47,9 @@ SPEC.md is a brief, so these were decided without the owner.
   as the header, like any other.
 - Revision numbers may skip and may have leading zeros, up to 199 digits in all. Revisions that land
   together are handled in the order of their numbers.
-- A file whose bytes are the same as when its name was last handled gets no new report.
+- A file whose bytes are the same as when its name was last handled gets no new report. That
+  goes by the saved checksum, or by the copy in a folder that has none. So an edit to any copy but
+  the baseline's has no effect, unless its folder has no checksum.
 - Keys and amounts lose the spaces around them. Column names lose those too, and ignore case.
   Otherwise keys, batch names and cells are compared exactly.
 - Amounts are compared as numbers, so 10 is 10.00. One is rejected if it has a fraction of a cent, a
@@ -70,7 +70,10 @@ SPEC.md is a brief, so these were decided without the owner.
   change events, may be judged in part if it pauses for the settle time. It gets another report
   when it's complete.
 - A file that's left open gets a warning each minute, and later revisions go ahead without it.
-- If a report can't be saved, a revision doesn't fit in memory, or a batch's baseline is unreadable
-  or its folders are out of sequence, that's logged and tried again each minute. The batch's later
-  revisions wait until that works or the file is removed, and other batches go on.
+- If a report can't be saved, a revision doesn't fit in memory, a batch's baseline is unreadable or
+  doesn't match its checksum, or its folders are out of sequence, that's logged and tried again each
+  minute. The batch's later revisions wait until that works or the file is removed, and other
+  batches go on.
+- A baseline is checked when a revision is to be compared with it, and when its own file is seen
+  again in the drop folder, as at a restart.
 - Neither folder may be inside the other, and only one differ may use a folder of reports.

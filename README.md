@@ -45,9 +45,16 @@ The report is:
   exactly between two rows can't be seen: that file is accepted, and the rows after the cut show as
   removed.
 - **Each revision gets a folder** under reports, whose name ends in `accepted` or `rejected`. It has
-  report.txt and a copy of the file. The last accepted one is the baseline, so don't edit or remove
-  them. To retire a batch, remove its files from the drop folder, and then its whole folder of
-  reports.
+  report.txt, a copy of the file in revision.csv, and its checksum in revision.sha256. The last
+  accepted one is the baseline. To retire a batch, remove its files from the drop folder, and then
+  its whole folder of reports.
+- **If the baseline's copy is edited,** its batch gets no more reports, and the log names the batch
+  and the folder each minute while a revision waits. Put the right bytes back, such as from the drop
+  folder, and the waiting revisions go ahead within a minute. `sha256sum -c revision.sha256` says
+  whether a copy is right.
+- **Two kinds of edit aren't caught.** One is a folder that's deliberately forged, checksum and all.
+  The other is in a folder with no checksum, because an earlier version of the differ wrote it or
+  someone removed that file. Such a baseline is taken as it stands, and read as it was then.
 - **The log,** on standard error, gives each revision's batch, verdict and reason.
 - **It can be stopped at any time,** and catches up when it's started again. It exits with 1 if it
   can't start or can no longer watch the drop folder, or within a minute if either folder is

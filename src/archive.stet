@@ -1,8 +1,11 @@
 // The folder of reports, which is all the state that the differ keeps.
 //
 //   BATCH/0002-r2-accepted/report.txt
-//   BATCH/0002-r2-accepted/revision.csv   the file as it arrived
+//   BATCH/0002-r2-accepted/revision.csv      the file as it arrived
+//   BATCH/0002-r2-accepted/revision.sha256   its checksum, which older entries don't have
+import codec
 import io
+import sha256
 import ./history { Entry, History }
 
 pub data Archive { top: Path }
@@ -17,6 +20,10 @@ fn Archive.draft_folder(self) -> Path { "{@top}/.draft" }
 
 fn copy_in(folder: Path) -> Path { "{folder}/revision.csv" }
 fn report_in(folder: Path) -> Path { "{folder}/report.txt" }
+fn checksum_in(folder: Path) -> Path { "{folder}/revision.sha256" }
+
+// This is the form that `sha256sum -c` reads.
+fn checksum_of(contents: [u8]) -> Text { "{codec.hex(sha256.sha256(contents))}  revision.csv\n" }
 
 pub fn Archive.history(self, batch: Str) -> History {
   claim before io.list_names(folder) { folder == @batch_folder(batch) }
@@ -33,6 +40,7 @@ pub fn Archive.history(self, batch: Str) -> History {
   History.from_names(names)
 }
 
+// Someone may have edited the copy, so ask `is_original` before relying on it.
 pub fn Archive.contents(self, batch: Str, entry: Entry) -> List<u8> {
   claim if succeeds {
     any io.read(path, _) returned saved {
@@ -43,16 +51,48 @@ pub fn Archive.contents(self, batch: Str, entry: Entry) -> List<u8> {
   io.read(copy_in(@entry_folder(batch, entry)))
 }
 
+// Whether these are the bytes of the file that the entry was made for. An entry with no checksum is
+// from before they were kept, and its copy is taken as it stands.
+pub fn Archive.is_original(self, batch: Str, entry: Entry, contents: [u8]) -> Bool {
+  // The copy only decides if the checksum is missing. No other failure may pass for that.
+  claim if succeeds {
+    (any io.read(path, _) returned recorded {
+      path == checksum_in(@entry_folder(batch, entry))
+        and result == (recorded == checksum_of(contents).bytes)
+    })
+      or ((any io.read(path, _) failed io.Error { reason: :missing, .. } {
+        path == checksum_in(@entry_folder(batch, entry))
+      })
+        and any io.read(path, _) returned saved {
+          path == copy_in(@entry_folder(batch, entry)) and result == (saved == contents)
+        })
+  }
+
+  recorded = io.read(
+    checksum_in(@entry_folder(batch, entry))
+  ) catch io.Error { reason: :missing, .. } {
+    return @contents(batch, entry) == contents
+  }
+
+  recorded == checksum_of(contents).bytes
+}
+
 // The entry is put together under a hidden name, and then one rename publishes its report and, if
 // it's accepted, moves the baseline. So a crash leaves both done or neither.
 pub fn Archive.add(self, batch: Str, entry: Entry, contents: [u8], report: Str) {
   claim if succeeds { io.rename_new returned _ }
   claim before io.rename_new(_, to, is_synced) { to == @entry_folder(batch, entry) and is_synced }
 
-  // An entry isn't published until its copy and its report are safely on the disk.
+  // An entry isn't published until its copy, its checksum and its report are safely on the disk.
   claim before io.rename_new(from, _, _) {
     any io.save(path, saved, is_synced) returned _ {
       path == copy_in(from) and saved == contents and is_synced
+    }
+  }
+
+  claim before io.rename_new(from, _, _) {
+    any io.save(path, saved, is_synced) returned _ {
+      path == checksum_in(from) and saved == checksum_of(contents).bytes and is_synced
     }
   }
 
@@ -68,6 +108,7 @@ pub fn Archive.add(self, batch: Str, entry: Entry, contents: [u8], report: Str) 
   claim before io.make_folders(path, _) { path == @draft_folder() or path == @batch_folder(batch) }
   claim before io.save(path, saved, _) {
     (path == copy_in(@draft_folder()) and saved == contents)
+      or (path == checksum_in(@draft_folder()) and saved == checksum_of(contents).bytes)
       or (path == report_in(@draft_folder()) and saved == report.bytes)
   }
 
@@ -77,6 +118,7 @@ pub fn Archive.add(self, batch: Str, entry: Entry, contents: [u8], report: Str) 
   io.remove_tree(draft)
   io.make_folders(draft)
   io.save(copy_in(draft), contents)
+  io.save(checksum_in(draft), checksum_of(contents))
   io.save(report_in(draft), report)
   io.make_folders(@batch_folder(batch))
   io.rename_new(draft, @entry_folder(batch, entry))

@@ -7,11 +7,17 @@ import ./money
 import ./revision { FileName }
 import ./verdict { Baseline, Verdict }
 
-// The saved copy of an accepted revision is no longer a valid batch.
-data DamagedBaseline { folder: Text }
+// The saved copy of an accepted revision doesn't match its checksum, or isn't a valid batch.
+data DamagedBaseline { batch: Text, folder: Text }
+
+fn DamagedBaseline.new(batch_name: Str, entry: Entry) -> DamagedBaseline {
+  DamagedBaseline { batch: batch_name, folder: entry.folder_name() }
+}
 
 DamagedBaseline is Shown {
-  fn text(self) -> LogLine { "the baseline in {@folder} is damaged" }
+  fn text(self) -> LogLine {
+    "the baseline in {@folder} is damaged: its copy isn't the file that was accepted for batch {@batch}"
+  }
 }
 
 // Does nothing if the file hasn't changed since it was last handled, so it's safe to call again
@@ -29,7 +35,12 @@ pub fn handle(reports: Archive, name: FileName, contents: [u8]) {
     identical(archive, reports) and batch_name == name.batch
   }
 
-  // This file is judged against the saved copy of its batch's last accepted revision.
+  claim before Archive.is_original(archive, batch_name, _, _) {
+    identical(archive, reports) and batch_name == name.batch
+  }
+
+  // This file is judged against the saved copy of its batch's last accepted revision, and only if
+  // those very bytes were found to be the ones that were accepted.
   claim before verdict.judge(number, judged, baseline) {
     number == name.revision.number
       and judged == contents
@@ -38,6 +49,9 @@ pub fn handle(reports: Archive, name: FileName, contents: [u8]) {
           and if baseline is some(used) {
             any Archive.contents(_, _, entry) returned saved {
               entry == used.entry
+                and (any Archive.is_original(_, _, checked, bytes) returned true {
+                  checked == entry and bytes == saved
+                })
                 and batch.read(saved, :lenient) returns payments
                 and identical(used.payments, payments)
             }
@@ -68,8 +82,8 @@ pub fn handle(reports: Archive, name: FileName, contents: [u8]) {
   claim if succeeds {
     Archive.add returned _
       or any Archive.history returned past {
-        any Archive.contents(_, _, entry) returned saved {
-          entry == past.latest(name.revision) and saved == contents
+        any Archive.is_original(_, _, entry, checked) returned true {
+          entry == past.latest(name.revision) and checked == contents
         }
       }
   }
@@ -77,8 +91,8 @@ pub fn handle(reports: Archive, name: FileName, contents: [u8]) {
   claim before Archive.add {
     any Archive.history returned past {
       past.latest(name.revision) is none
-        or any Archive.contents(_, _, entry) returned saved {
-          entry == past.latest(name.revision) and saved != contents
+        or any Archive.is_original(_, _, entry, checked) returned false {
+          entry == past.latest(name.revision) and checked == contents
         }
     }
   }
@@ -89,12 +103,14 @@ pub fn handle(reports: Archive, name: FileName, contents: [u8]) {
   }
 
   past = reports.history(name.batch)
+  last_accepted = past.baseline()
   if past.latest(name.revision) is some(earlier)
-      and reports.contents(name.batch, earlier) == contents {
+      and reports.is_original(name.batch, earlier, contents) {
+    // This way a restart tells of a damaged baseline, even if no revision is waiting.
+    if earlier == last_accepted { _ = checked_copy(reports, name.batch, earlier) }
     return
   }
 
-  last_accepted = past.baseline()
   decided =
     verdict.judge(name.revision.number, contents, load_baseline(reports, name.batch, last_accepted))
   entry = past.next_entry(name.revision, decided.outcome())
@@ -104,12 +120,15 @@ pub fn handle(reports: Archive, name: FileName, contents: [u8]) {
 
 fn load_baseline(reports: Archive, batch_name: Str, last_accepted: Entry?) -> Baseline? {
   entry = try last_accepted
-  saved = reports.contents(batch_name, entry)
-  payments = batch.read(saved, :lenient) catch _ {
-    fail DamagedBaseline { folder: entry.folder_name() }
-  }
-
+  saved = checked_copy(reports, batch_name, entry)
+  payments = batch.read(saved, :lenient) catch _ { fail DamagedBaseline(batch_name, entry) }
   Baseline { entry, payments }
+}
+
+fn checked_copy(reports: Archive, batch_name: Str, entry: Entry) -> List<u8> {
+  saved = reports.contents(batch_name, entry)
+  if not reports.is_original(batch_name, entry, saved) { fail DamagedBaseline(batch_name, entry) }
+  saved
 }
 
 fn log(batch_name: Str, entry: Entry, decided: Verdict) {

@@ -55,7 +55,7 @@ test "a damaged or missing baseline isn't taken for an empty one" {
 
 test "whenever the power fails, a revision ends up with one whole report" {
   send("rent.r1.csv", "A,1\n")
-  Disk.power_loss_after = each(0..30)
+  Disk.power_loss_after = each(0..45)
   was_saved = {
     send("rent.r2.csv", "A,2\n")
     true
@@ -70,6 +70,7 @@ test "whenever the power fails, a revision ends up with one whole report" {
   expect report_in("0002-r2-accepted")
     .ends_with("1.00 -> 2.00 (+1.00)\n\nUnchanged: 0 payments (0.00)\n")
   expect io.read_text("out/rent/0002-r2-accepted/revision.csv") == "key,amount\nA,2\n"
+  expect io.exists("out/rent/0002-r2-accepted/revision.sha256")
 }
 
 test "a history that can't be listed isn't taken for an empty one" {
@@ -147,4 +148,35 @@ test "an old baseline with no last line break is read as it was then" {
   send("rent.r2.csv", "P2,8\n")
   expect entries() == "0001-r1-accepted 0002-r2-accepted"
   expect report_in("0002-r2-accepted").contains("Total: 7.00 -> 8.00 (+1.00)")
+}
+
+test "a damaged old baseline, which has no checksum, isn't taken for an empty one" {
+  plant_old_entry("0001-r1-accepted", "")
+  expect send("rent.r2.csv", "A,2\n") fails DamagedBaseline { .. }
+}
+
+test "once a baseline is edited, even its own file or one that matches the edit isn't let by" {
+  send("rent.r1.csv", "A,1\n")
+  io.save("out/rent/0001-r1-accepted/revision.csv", "key,amount\nA,9\n")
+  expect send("rent.r1.csv", each("A,1\n", "A,9\n")) fails DamagedBaseline {
+    batch: "rent",
+    folder: "0001-r1-accepted",
+  }
+
+  expect entries() == "0001-r1-accepted"
+}
+
+test "a rejected file that's mended in its saved copy, and sent again, gets a report" {
+  send("rent.r1.csv", "A,x\n")
+  io.save("out/rent/0001-r1-rejected/revision.csv", "key,amount\nA,1\n")
+  send("rent.r1.csv", "A,1\n")
+  expect entries() == "0001-r1-rejected 0002-r1-accepted"
+}
+
+test "a checksum that's empty or can't be read isn't taken for a missing one" {
+  send("rent.r1.csv", "A,1\n")
+  io.save("out/rent/0001-r1-accepted/revision.sha256", "")
+  expect send("rent.r2.csv", "A,2\n") fails DamagedBaseline { .. }
+  file_details.chmod("out/rent/0001-r1-accepted/revision.sha256", 0)
+  expect send("rent.r2.csv", "A,2\n") fails io.Error { reason: :denied, .. }
 }

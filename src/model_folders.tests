@@ -1,5 +1,7 @@
 // A model of the drop folder and the folder of reports. It's written from SPEC.md and NOTES.md, and
 // remembers each batch's baseline, where the differ has to find it on the disk.
+import codec
+import sha256
 import ./model { Edit, Key, Sheet, Slot }
 
 pub type Batch = rent | tax
@@ -125,6 +127,8 @@ pub fn Folders.catch_up(edit self) {
       (folder, report) = state.handle(batch, revision, upload)
       @saved["out/{batch}/{folder}/report.txt"] = copy report.bytes
       @saved["out/{batch}/{folder}/revision.csv"] = upload.contents
+      @saved["out/{batch}/{folder}/revision.sha256"] =
+        concat([codec.hex(sha256.sha256(upload.contents)), "  revision.csv\n"])
     }
   }
 }

@@ -46,6 +46,12 @@ logged 'waiting for the sender to close the file file="rent.r4.csv"'
 touch go
 reported rent/0004-r4-accepted 'Total: 5.00 -> 105.00 (+100.00)'
 
+# A copy can be checked by hand, and an edited baseline is named in the log.
+(cd out/rent/0004-r4-accepted && sha256sum -c revision.sha256)
+sed -i s/C,100/C,900/ out/rent/0004-r4-accepted/revision.csv
+printf 'key,amount\nA,5\nC,900\n' > drop/rent.r5.csv
+logged '0004-r4-accepted is damaged'
+
 # Some SFTP servers rename an upload by linking it.
 ln elsewhere drop/rent.r5.CSV
 logged 'warn: ignored file="rent.r5.CSV"'
