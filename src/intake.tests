@@ -180,3 +180,15 @@ test "a checksum that's empty or can't be read isn't taken for a missing one" {
   file_details.chmod("out/rent/0001-r1-accepted/revision.sha256", 0)
   expect send("rent.r2.csv", "A,2\n") fails io.Error { reason: :denied, .. }
 }
+
+test "an amount with three digits after its point is rejected, and one with four isn't" {
+  send("rent.r1.csv", "P1,12.500\nP2,100.0000\nP3,-1.000\n")
+  send("rent.r2.csv", "P1,12.5\nP2,100.0000\n")
+  expect entries() == "0001-r1-rejected 0002-r2-accepted"
+  expect problems_in("0001-r1-rejected") == [
+    `line 2 has "12.500" where an amount such as 1250.00 belongs`,
+    `line 4 has "-1.000" where an amount such as 1250.00 belongs`,
+  ]
+
+  expect report_in("0002-r2-accepted").contains("Total: 0.00 -> 112.50 (+112.50)")
+}
