@@ -45,3 +45,31 @@ test "a file whose rows can't be read has one problem, with or without its last 
   expect problems_in(file).size == 1 and problems_in(file) == problems_in("{file}\n")
   expect problems_in(concat(["key,amount\n", [0xc3]])) == ["the file isn't UTF-8 text"]
 }
+
+type Whole = Int where -2_000_000 <= it <= 2_000_000
+type Hundredths = Int where 0 <= it <= 99
+
+table Notation  | between_groups: Str | point: Str {
+  plain         | ""                  | "."
+  decimal_comma | ""                  | ","
+  english       | ","                 | "."
+  german        | "."                 | ","
+  french        | " "                 | ","
+  swiss         | "'"                 | "."
+}
+
+test "however a unit groups its digits, an amount is read as it was meant or is rejected" (
+  notation: Notation,
+  whole: Whole,
+  hundredths: Hundredths?,
+) {
+  // Round amounts are the likeliest to be misread.
+  for step in [1, 10, 1000] {
+    rounded = whole / step * step
+    var written = rounded.with_commas().replace(",", notation.between_groups)
+    if hundredths is some(digits) { written.add("{notation.point}{digits.zero_pad(2)}") }
+    meant = rounded * 100 + (hundredths else 0) * (if rounded < 0 { -1 } else { 1 })
+    found: Int? = read("key,amount\nP1,\"{written}\"\n")["P1"].amount.units catch _ { none }
+    expect found == meant or (found is none and notation != :plain)
+  }
+}
