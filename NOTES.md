@@ -8,9 +8,6 @@ SPEC.md is a brief, so these were decided without the owner.
 - **Can a batch mix currencies?** The spec has one total, so it's taken to have one currency, with
   two decimal places. A `currency` column is compared like any other, but doesn't split the total.
 - **Can an amount be zero or negative?** Both are accepted, since a batch may hold a reversal.
-- **Could a unit write 1.000 for a thousand?** The point is taken to be the decimal mark, and zeros
-  after the cents are allowed, so that's read as 1.00 and isn't rejected. The alternative is to
-  reject more than two decimal places.
 - **What if a revision arrives after a later one was accepted?** It's rejected, so that old figures
   never replace new ones. So after r22 is sent in mistake for r2, the unit has to go on from r23.
 - **What if a unit sends other contents under the baseline's own number?** That's compared and
@@ -53,7 +50,8 @@ SPEC.md is a brief, so these were decided without the owner.
 - Keys and amounts lose the spaces around them. Column names lose those too, and ignore case.
   Otherwise keys, batch names and cells are compared exactly.
 - Amounts are compared as numbers, so 10 is 10.00. One is rejected if it has a fraction of a cent, a
-  comma, an inner space or an exponent, or doesn't fit in 64 bits of cents.
+  comma, an inner space or an exponent, or doesn't fit in 64 bits of cents. So is one with exactly
+  three digits after its point, since 12.500 may mean 12500. But 12.5 and 12.5000 are 12.50.
 - A column that a revision lacks counts as empty cells, and the order of rows and columns is
   ignored.
 - A rejection lists every repeated key, missing key and bad amount, and last of all a missing line

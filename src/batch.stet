@@ -5,19 +5,47 @@ import ./rejection { Problem, Rejection }
 import ./rows { Row }
 
 // A file that arrives is read strictly. A baseline is read leniently, because an earlier version of
-// the differ may have accepted it without a last line break.
+// the differ may have accepted it without a last line break, or with an amount such as 12.500.
 pub type Rules = strict | lenient
 
 pub fn read(contents: [u8], rules: Rules = :strict) -> Payments {
   claim if rows.read(contents) fails _ { fails }
   claim if rows.read(contents) returns sent {
-    succeeds == (is_acceptable(sent) and (rules == :lenient or contents.last() == '\n'))
+    succeeds == (is_acceptable(sent, rules) and (rules == :lenient or contents.last() == '\n'))
       and (if succeeds { are_payments_of(result, sent) })
       and (if fails Rejection(rejection) { names_repeats(rejection.problems, sent) })
   }
 
   is_cut_off = rules == :strict and contents.last() != '\n'
-  by_key(rows.read(contents), is_cut_off)
+  by_key(rows.read(contents), rules, is_cut_off)
+}
+
+// What was accepted is read back as the same payments when it's the baseline.
+pub proof fn lenient_reading_agrees(contents: [u8]) {
+  claim if read(contents, :strict) returns accepted {
+    read(contents, :lenient) returns reread and reread == accepted
+  }
+
+  if rows.read(contents) returns sent
+      and read(contents, :strict) returns accepted
+      and read(contents, :lenient) returns reread {
+    rows_decide_payments(sent, accepted, reread)
+  }
+}
+
+proof fn rows_decide_payments(sent: [Row], one: Payments, other: Payments) {
+  require are_payments_of(one, sent), are_payments_of(other, sent)
+  claim one == other
+
+  prove every key, _ in one {
+    any row in sent { row.key == key }
+  }
+
+  prove every key, _ in other {
+    any row in sent { row.key == key }
+  }
+
+  prove every key: Text { one.get(key) == other.get(key) }
 }
 
 pub spec fn is_repeated(sent: [Row], key: Text) -> Bool {
@@ -32,13 +60,15 @@ pub spec fn names_repeats(problems: [Problem], sent: [Row]) -> Bool {
   every key: Text { names(problems, key) == is_repeated(sent, key) }
 }
 
-spec fn is_complete(row: Row) -> Bool {
-  not row.key.is_empty() and money.parse(row.amount) is not none
+spec fn is_complete(row: Row, rules: Rules) -> Bool {
+  not row.key.is_empty()
+    and money.parse(row.amount) is not none
+    and (rules == :lenient or not money.may_be_grouped(row.amount))
 }
 
 // Nothing in the rows but a repeated key or an incomplete row rejects them, and those always do.
-pub spec fn is_acceptable(sent: [Row]) -> Bool {
-  every row in sent { is_complete(row) and not is_repeated(sent, row.key) }
+pub spec fn is_acceptable(sent: [Row], rules: Rules) -> Bool {
+  every row in sent { is_complete(row, rules) and not is_repeated(sent, row.key) }
 }
 
 spec fn holds(payments: Payments, row: Row) -> Bool {
@@ -87,8 +117,8 @@ fn repeated_keys(sent: [Row]) -> List<Problem> {
 }
 
 // A rejection lists every problem, with the repeated keys first and a missing line break last.
-fn by_key(sent: [Row], is_cut_off: Bool) -> Payments {
-  claim succeeds == (is_acceptable(sent) and not is_cut_off)
+fn by_key(sent: [Row], rules: Rules, is_cut_off: Bool) -> Payments {
+  claim succeeds == (is_acceptable(sent, rules) and not is_cut_off)
   claim if succeeds { are_payments_of(result, sent) }
   claim if fails Rejection(rejection) { names_repeats(rejection.problems, sent) }
 
@@ -96,7 +126,7 @@ fn by_key(sent: [Row], is_cut_off: Bool) -> Payments {
   spec has_no_repeats = problems.is_empty()
   for done, row in sent {
     invariant problems.is_empty()
-      == (has_no_repeats and every each in sent[..done] { is_complete(each) })
+      == (has_no_repeats and every each in sent[..done] { is_complete(each, rules) })
     invariant if problems.is_empty() {
       payments.size == done and every each in sent[..done] { holds(payments, each) }
     }
@@ -106,7 +136,8 @@ fn by_key(sent: [Row], is_cut_off: Bool) -> Payments {
     invariant every key, _ in payments { sent[..done].count(each => each.key == key) > 0 }
 
     if row.key.is_empty() { problems.push(:missing_key(row.line)) }
-    if money.parse(row.amount) is some(amount) {
+    is_ambiguous = rules == :strict and money.may_be_grouped(row.amount)
+    if money.parse(row.amount) is some(amount) and not is_ambiguous {
       payments[row.key] = Payment { amount, details: row.details }
     } else {
       problems.push(:bad_amount(row.line, row.amount))

@@ -73,3 +73,15 @@ test "however a unit groups its digits, an amount is read as it was meant or is 
     expect found == meant or (found is none and notation != :plain)
   }
 }
+
+test "only exactly three digits after the point make an exact amount a bad one" {
+  (whole, zeros) = (each("", "0", "12", "-12", "+1234"), each(1..=6))
+  amount = "{whole}.{"0".repeat(zeros)}"
+  expected: List<Text> = if zeros == 3 {
+    ["line 2 has \"{amount}\" where an amount such as 1250.00 belongs"]
+  } else {
+    []
+  }
+
+  expect problems_in("key,amount\nP1,{each("", " ")}{amount}{each("", " ")}\n") == expected
+}

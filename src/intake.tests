@@ -142,12 +142,20 @@ fn plant_old_entry(folder: Str, contents: Str) {
   io.save("out/rent/{folder}/report.txt", "")
 }
 
-test "an old baseline with no last line break is read as it was then" {
-  plant_old_entry("0001-r1-accepted", "key,amount\nP2,7")
-  send("rent.r1.csv", "P2,7")
-  send("rent.r2.csv", "P2,8\n")
+test "an old baseline with 12.500 and no last line break is read as it was then" {
+  plant_old_entry("0001-r1-accepted", "key,amount\nP1,12.500\nP2,7")
+  send("rent.r1.csv", "P1,12.500\nP2,7")
+  send("rent.r2.csv", "P1,12.50\nP2,8\n")
   expect entries() == "0001-r1-accepted 0002-r2-accepted"
-  expect report_in("0002-r2-accepted").contains("Total: 7.00 -> 8.00 (+1.00)")
+  expect report_in("0002-r2-accepted").contains("Total: 19.50 -> 20.50 (+1.00)")
+  expect report_in("0002-r2-accepted").ends_with("""
+      P2
+        amount: 7.00 -> 8.00 (+1.00)
+
+    Unchanged: 1 payment (0.00)
+      P1  12.50
+
+    """)
 }
 
 test "a damaged old baseline, which has no checksum, isn't taken for an empty one" {

@@ -28,7 +28,7 @@ pub table Value | sent: Str      | shown: Str {
   two_lines     | "\"Ann,\nBo\"" | `"Ann,\u{a}Bo"`
 }
 
-// How a file writes an amount: as 10.50, as 10.5 or as " +010.500".
+// How a file writes an amount: as 10.50, as 10.5 or as " +010.5000".
 pub type Spelling = usual | shortest | longest
 
 // A row or a column comes before those with a higher rank.
@@ -79,7 +79,7 @@ fn Slot.amount_cell(self) -> Text {
   match @spelling {
     :usual => usual
     :shortest => usual.trim_suffix("0").trim_suffix(".0")
-    :longest => " {if @cents < 0 { "-" } else { "+" }}0{usual.trim_prefix("-")}0"
+    :longest => " {if @cents < 0 { "-" } else { "+" }}0{usual.trim_prefix("-")}00"
   }
 }
 

@@ -12,6 +12,9 @@ pub fn parse(text: Str) -> Amount? {
   Amount.read(text)
 }
 
+// A unit that groups digits with a point writes 12.500 for twelve and a half thousand.
+pub fn may_be_grouped(text: Str) -> Bool { text.cut('.') is (_, some(digits)) and digits.size == 3 }
+
 pub fn format(cents: Cents) -> Text {
   sign = if cents < 0 { "-" } else { "" }
   "{sign}{(cents / 100).abs()}.{Int((cents % 100).abs()).zero_pad(2)}"

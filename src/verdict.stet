@@ -30,7 +30,9 @@ pub fn judge(number: Int, contents: [u8], baseline: Baseline?) -> Verdict {
   claim if rows.read(contents) fails _ { result is :rejected(_) }
   claim if rows.read(contents) returns sent {
     (result is :accepted(_))
-      == (batch.is_acceptable(sent) and contents.last() == '\n' and not is_late(number, baseline))
+      == (batch.is_acceptable(sent, :strict)
+        and contents.last() == '\n'
+        and not is_late(number, baseline))
   }
 
   // A rejection names every repeated key and no other, even if the revision is also late.
