@@ -67,6 +67,21 @@ or Linux may kill the differ first.
 
 NOTES.md has the finer rules and the open questions.
 
+## Taking back a revision
+If rent.r22.csv was sent in mistake for r2 and accepted, r2 to r21 would be rejected as late. To
+take it back:
+
+1. Stop the differ.
+2. In the drop folder, rename rent.r22.csv to rent.r2.csv, or remove it. If it stays, it's accepted
+   again.
+3. In reports/rent, remove its folder, such as 0002-r22-accepted, and every folder with a higher
+   number at the front. Leave no gap, and rename none. To keep their reports, move them elsewhere.
+4. Start the differ. The last accepted folder that's left is the baseline. Each file in the drop
+   folder whose report was removed is handled again, in the order of their numbers. So if r3 is
+   there, have r2 there too before you start, or r2 will be late.
+
+The differ can't tell this from a newest folder that's removed by accident, and logs neither.
+
 ## What's proved
 The proofs follow a revision from the bytes of its file to the entry that's saved. They don't rule
 out a panic, and they rely on the claims of Stet's own libraries.

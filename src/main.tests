@@ -391,6 +391,35 @@ test "an edited baseline holds up its batch until the right bytes are back" with
   })
 }
 
+test "an r22 that was sent in mistake for r2 is taken back by the steps in README.md"
+    with scenarios {
+  with_drop_folder(() => {
+    differ = start_differ()
+    for (file, rows) in [
+      ("rent.r1.csv", "A,1\n"),
+      ("rent.r22.csv", "A,2\n"),
+      ("rent.r3.csv", "A,3\n"),
+    ] {
+      send(file, rows)
+      wait(3s)
+    }
+
+    expect saved_reports().last() == "out/rent/0003-r3-rejected/report.txt"
+    stop(differ, :terminated)
+    on_machine(() => {
+      io.rename("drop/rent.r22.csv", "drop/rent.r2.csv")
+      io.remove_tree("out/rent/0003-r3-rejected")
+      io.remove_tree("out/rent/0002-r22-accepted")
+    })
+
+    _ = start_differ()
+    wait(5s)
+    expect saved_reports().size == 3
+    expect total_in("rent/0002-r2-accepted") == "Total: 1.00 -> 2.00 (+1.00)"
+    expect total_in("rent/0003-r3-accepted") == "Total: 2.00 -> 3.00 (+1.00)"
+  })
+}
+
 type Edits = List<Edit> where it.size <= 3
 
 type Action =
