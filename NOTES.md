@@ -1,32 +1,13 @@
 # Notes
 
 ## Open questions
-SPEC.md is a brief, so these were decided without the owner.
-
-- **What does a batch look like, and what says which revision it is?** It's taken to be a CSV file
-  with `key` and `amount` columns, named `BATCH.rN.csv`.
 - **Can a batch mix currencies?** The spec has one total, so it's taken to have one currency, with
   two decimal places. A `currency` column is compared like any other, but doesn't split the total.
-- **Can an amount be zero or negative?** Both are accepted, since a batch may hold a reversal.
-- **What if a revision arrives after a later one was accepted?** It's rejected, so that old figures
-  never replace new ones. So after r22 is sent in mistake for r2, the unit has to go on from r23.
-- **What if a unit sends other contents under the baseline's own number?** That's compared and
-  accepted like any new revision, so that the team sees what changed.
-- **Are keys that only look alike the same key?** They aren't, so `P1`, `p1` and `P1` with an
-  invisible character are three payments. So are the two ways that Unicode has to write `ü`, which a
-  report shows alike. The alternative is to reject such keys as repeated.
-- **Must a repeated key be named in a file that isn't valid CSV?** Only the fault in the CSV is
-  given, so the key is named once the unit has mended that. The alternative is to guess at the rows.
-- **Must every verdict be in the log?** One is logged after its report is saved, so a crash or a
-  disk error between the two leaves a report with no verdict in the log. The alternative is to log
-  first, and at times log a verdict twice, or one that was never saved.
-- **Is there a largest file or column name?** There's no limit but memory. A report repeats a
-  column's name for each added or removed payment, so a name of 100 KB on 5,000 rows makes a report
-  of 500 MB. The alternative is a limit on each.
 
 ## Rules that must always hold
 1. Every payment in either revision is listed exactly once, as added, removed, amended or unchanged.
-2. A revision that repeats a key is rejected in full, and the key is named.
+2. A revision that repeats a key is rejected in full. A rejected revision has every repeated key
+   named, if its rows can be read.
 3. A revision is compared with exactly what was last accepted, and never with a copy edited since,
    apart from the limits in README.md. A rejected one never becomes the baseline.
 4. The new total minus the old total equals the added amounts, minus the removed amounts, plus the
@@ -38,17 +19,23 @@ SPEC.md is a brief, so these were decided without the owner.
 7. A file that stops partway through a line is never accepted.
 
 ## Other rules
+- A revision is a CSV file with `key` and `amount` columns, named `BATCH.rN.csv`.
 - A batch's first accepted revision is compared with an empty one, so all its payments are added.
 - A file with a header and no rows is accepted, and removes every payment.
 - Blank rows are skipped, above the header too. But below it, a row of empty cells has to be as wide
   as the header, like any other.
 - Revision numbers may skip and may have leading zeros, up to 199 digits in all. Revisions that land
   together are handled in the order of their numbers.
-- A file whose bytes are the same as when its name was last handled gets no new report. That
-  goes by the saved checksum, or by the copy in a folder that has none. So an edit to any copy but
-  the baseline's has no effect, unless its folder has no checksum.
+- A revision whose number is below the baseline's is rejected as late, so that old figures never
+  replace new ones. Other contents under the baseline's own number are judged like any new revision.
+- A file whose bytes are the same as when its name was last handled gets no new report. That goes
+  by the saved checksum, or by the copy in a folder that has none. So an edit to any copy but the
+  baseline's has no effect, unless its folder has no checksum.
 - Keys and amounts lose the spaces around them. Column names lose those too, and ignore case.
   Otherwise keys, batch names and cells are compared exactly.
+- Keys that only look alike are different payments: `P1`, `p1` and `P1` with an invisible character,
+  and the two ways that Unicode has to write `ü`, which a report shows alike.
+- An amount may be zero or negative, since a batch may hold a reversal.
 - Amounts are compared as numbers, so 10 is 10.00. One is rejected if it has a fraction of a cent, a
   comma, an inner space or an exponent, or doesn't fit in 64 bits of cents. So is one with exactly
   three digits after its point, since 12.500 may mean 12500. But 12.5 and 12.5000 are 12.50.
@@ -57,7 +44,11 @@ SPEC.md is a brief, so these were decided without the owner.
 - A rejection lists every repeated key, missing key and bad amount, and last of all a missing line
   break at the end. But a file is rejected for that one reason if it isn't UTF-8 or valid CSV, lacks
   `key` or `amount`, has a value in a column with no name, or is late and has nothing wrong in its
-  rows. The log has the first reason and the number of others.
+  rows. So a key that's repeated in invalid CSV is only named once the CSV is mended.
+- The log has a rejection's first reason and the number of others. A verdict is logged after its
+  report is saved, so a crash or a disk error between the two leaves a report with none in the log.
+- Nothing but memory limits the size of a file or a column's name. A report repeats that name for
+  each added or removed payment, so a name of 100 KB on 5,000 rows makes a report of 500 MB.
 - A report lists each class in the order of its keys. It shows a control character, an unusual space
   or an invisible character as an escape, such as `\u{a0}`.
 - An empty or unreadable file, a link, a pipe, a subfolder and a file with another kind of name get

@@ -65,7 +65,7 @@ few seconds and about 1.8 GB. A file that needs more than the machine has is nam
 other batches go on. If other programs share the machine, set a lower limit, as in `STET_MEMORY=4G`,
 or Linux may kill the differ first.
 
-NOTES.md has the finer rules and the open questions.
+NOTES.md has the finer rules and limits, and the one open question.
 
 ## Taking back a revision
 If rent.r22.csv was sent in mistake for r2 and accepted, r2 to r21 would be rejected as late. To
@@ -90,8 +90,9 @@ out a panic, and they rely on the claims of Stet's own libraries.
   row, with every cell under its own column. That a valid file is read and an invalid one refused
   is only tested, as are the line numbers and what number an amount's text stands for.
 - **The verdict.** A revision is accepted exactly when its rows can be read, each has a key and a
-  readable amount, no key is repeated and its number isn't below the baseline's. If its rows can be
-  read, a rejection names every repeated key and no other. The other reasons given are only tested.
+  good amount, no key is repeated, the file ends with a line break and its number isn't below the
+  baseline's. If its rows can be read, a rejection names every repeated key and no other. The other
+  reasons given are only tested, and so is which amounts are good, such as 12.50 but not 12.500.
 - **The comparison** leads from the baseline, or from nothing if there's none, to the file, with one
   payment for each row. Every key in either is in exactly one class, and it's the right one. An
   amended payment has at least one field listed. Those are exactly the fields that differ, with
@@ -99,26 +100,30 @@ out a panic, and they rely on the claims of Stet's own libraries.
 - **The totals** and counts are those of the two revisions. The change in the total equals the added
   amounts, minus the removed ones, plus the differences of the amended ones.
 - **The baseline** that a file is judged against is read from the saved copy of the last accepted
-  entry in its batch's folder. A rejected revision is never saved as an accepted entry. Spelling an
-  entry as a folder's name, and reading that back, is only tested.
+  entry in its batch's folder. Those bytes are only used if they match the entry's checksum, or if
+  it has none. The bytes of an accepted file are read back as the same payments, and a rejected
+  revision is never saved as an accepted entry. Working out a checksum is only tested, as is
+  spelling an entry as a folder's name and reading that back.
 - **Saving.** Unless handling it fails, which is logged and tried again, a file that the watcher
-  hands on gets one new entry, or none if it's the same as when its name was last handled. The entry
-  is renamed into place only after the file's copy and the report on its verdict have been saved and
-  synced, and no other code adds one. Nothing but the draft of that entry is ever written over or
-  removed. How the paths are spelled, the retry and surviving a crash are only tested.
+  hands on gets one new entry, or none if it matches the checksum from when its name was last
+  handled, or the copy if there's no checksum. The entry is renamed into place only after the file's
+  copy, its checksum and the report on its verdict have been saved and synced, and no other code
+  adds one. Nothing but the draft of that entry is ever written over or removed. How the paths are
+  spelled, the retry and surviving a crash are only tested.
 
 ## What's only tested
 Besides those gaps, the text of the reports and the log isn't proved, nor is noticing files, their
 names and their order, or telling when a file is finished or a folder is lost.
 
 - Drawn CSV files are read back, with quotes, line breaks, blank rows and columns in any order.
+- Drawn files are cut at every byte, and drawn amounts are written in six notations.
 - Reports are compared with a model (src/model.tests), on drawn pairs of revisions.
 - Drawn histories of two batches run through the real main on a simulated machine, with rejected,
-  late, re-sent and withdrawn revisions, restarts, power cuts and full disks. Every saved file is
-  compared with a model (src/model_folders.tests). Fixed histories also fail partway through saving.
+  cut-off, late, re-sent and withdrawn revisions, edited copies, restarts, power cuts and full
+  disks. Every saved file is compared with a model (src/model_folders.tests). Fixed histories also
+  fail partway through saving.
 - An upload begins at each step of reading a file, and either folder is lost in five ways.
 - The scripts in test/ run the built program on real files, and on files too large for its memory.
 
-At run time it checks that a batch's folders have no gap, and that the baseline's copy is still a
-valid batch. It doesn't notice if the newest folder is removed, or if a copy is edited and stays
-valid.
+At run time it checks that a batch's folders have no gap, and that the baseline's copy matches its
+checksum and is a valid batch.
