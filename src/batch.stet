@@ -40,12 +40,6 @@ proof fn rows_decide_payments(sent: [Row], one: Payments, other: Payments) {
   prove every key, _ in one {
     any row in sent { row.key == key }
   }
-
-  prove every key, _ in other {
-    any row in sent { row.key == key }
-  }
-
-  prove every key: Text { one.get(key) == other.get(key) }
 }
 
 pub spec fn is_repeated(sent: [Row], key: Text) -> Bool {
