@@ -68,9 +68,8 @@ pub fn Archive.is_original(self, batch: Str, entry: Entry, contents: [u8]) -> Bo
         })
   }
 
-  recorded = io.read(
-    checksum_in(@entry_folder(batch, entry))
-  ) catch io.Error { reason: :missing, .. } {
+  folder = @entry_folder(batch, entry)
+  recorded = io.read(checksum_in(folder)) catch io.Error { reason: :missing, .. } {
     return @contents(batch, entry) == contents
   }
 

@@ -16,7 +16,7 @@ fn DamagedBaseline.new(batch_name: Str, entry: Entry) -> DamagedBaseline {
 
 DamagedBaseline is Shown {
   fn text(self) -> LogLine {
-    "the baseline in {@folder} is damaged: its copy isn't the file that was accepted for batch {@batch}"
+    "the baseline in {@folder} is damaged: it isn't the file that was accepted for batch {@batch}"
   }
 }
 
