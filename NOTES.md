@@ -1,8 +1,7 @@
 # Notes
 
 ## Open questions
-- **Can a batch mix currencies?** The spec has one total, so it's taken to have one currency, with
-  two decimal places. A `currency` column is compared like any other, but doesn't split the total.
+None.
 
 ## Rules that must always hold
 1. Every payment in either revision is listed exactly once, as added, removed, amended or unchanged.
@@ -10,13 +9,16 @@
    named, if its rows can be read.
 3. A revision is compared with exactly what was last accepted, and never with a copy edited since,
    apart from the limits in README.md. A rejected one never becomes the baseline.
-4. The new total minus the old total equals the added amounts, minus the removed amounts, plus the
-   amount differences of the amended payments.
+4. In each currency, the new total minus the old total equals the added amounts, minus the removed
+   amounts, plus the effect of the amended payments.
 5. An amended payment lists at least one field, every field that it lists really differs, and no
    field that differs is left out.
 6. Each revision gets one report, and the baseline never moves without one, whenever the differ is
    stopped or the power fails.
 7. A file that stops partway through a line is never accepted.
+8. Amounts in different currencies are never added together or subtracted from each other, in a
+   report or the log.
+9. No amount is ever rounded, and a change of currency is never reported as unchanged.
 
 ## Other rules
 - A revision is a CSV file with `key` and `amount` columns, named `BATCH.rN.csv`.
@@ -31,20 +33,39 @@
 - A file whose bytes are the same as when its name was last handled gets no new report. That goes
   by the saved checksum, or by the copy in a folder that has none. So an edit to any copy but the
   baseline's has no effect, unless its folder has no checksum.
-- Keys and amounts lose the spaces around them. Column names lose those too, and ignore case.
-  Otherwise keys, batch names and cells are compared exactly.
+- Keys, amounts and currencies lose the spaces around them, so a cell of spaces there is an empty
+  one. Column names lose those too, and ignore case. Otherwise keys, batch names and cells are
+  compared exactly.
 - Keys that only look alike are different payments: `P1`, `p1` and `P1` with an invisible character,
   and the two ways that Unicode has to write `ü`, which a report shows alike.
 - An amount may be zero or negative, since a batch may hold a reversal.
-- Amounts are compared as numbers, so 10 is 10.00. One is rejected if it has a fraction of a cent, a
-  comma, an inner space or an exponent, or doesn't fit in 64 bits of cents. So is one with exactly
-  three digits after its point, since 12.500 may mean 12500. But 12.5 and 12.5000 are 12.50.
+- A payment's currency is its `currency` cell: three letters from A to Z, in either case, shown in
+  capitals. If any row fills that cell, every row needs a good one.
+- BIF, CLP, DJF, GNF, ISK, JPY, KMF, KRW, PYG, RWF, UGX, VND, VUV, XAF, XOF and XPF have no decimals.
+  BHD, IQD, JOD, KWD, LYD, OMR and TND have three. Any other code has two, as does a missing or bad
+  one.
+- Amounts are compared as numbers, so 10 is 10.00. One is rejected if it's finer than its currency's
+  decimals, has a comma, an inner space or an exponent, or is outside -92233720368547758.08 to
+  92233720368547758.07. So is one with exactly three digits after its point, since 12.500 may mean
+  12500, unless its currency has three decimals. But 12.5 and 12.5000 are 12.50.
+- If neither revision has a currency, a report has one total and no codes. Otherwise each currency
+  in either has its own total, and the log gives the change in each. Every other amount is followed
+  by its code, which is `???` for a payment with none.
+- A class's heading then gives its effect, even zero, on each currency that its payments have in
+  either revision. Totals, headings and the log list codes in ASCII order, as they're shown.
+- A payment that changes currency is amended. Its whole old amount leaves one total, and its whole
+  new amount joins the other. Its amount is listed only if the number differs, and then without a
+  difference. The amount comes first, then the currency, then other fields.
+- A baseline from before currencies were read is never refused or rounded for them. An empty cell
+  there is `???`. A cell such as `Euro` is a currency of its own, shown in quotes, and isn't the same
+  as `EURO`. If a currency has no decimals, a figure with a fraction is shown with two.
 - A column that a revision lacks counts as empty cells, and the order of rows and columns is
   ignored.
-- A rejection lists every repeated key, missing key and bad amount, and last of all a missing line
-  break at the end. But a file is rejected for that one reason if it isn't UTF-8 or valid CSV, lacks
-  `key` or `amount`, has a value in a column with no name, or is late and has nothing wrong in its
-  rows. So a key that's repeated in invalid CSV is only named once the CSV is mended.
+- A rejection lists every repeated key, then each line's missing key, bad amount and bad currency,
+  and last of all a missing line break at the end. But a file is rejected for that one reason if it
+  isn't UTF-8 or valid CSV, lacks `key` or `amount`, has a value in a column with no name, or is
+  late and has nothing wrong in its rows. So a key that's repeated in invalid CSV is only named once
+  the CSV is mended.
 - The log has a rejection's first reason and the number of others. A verdict is logged after its
   report is saved, so a crash or a disk error between the two leaves a report with none in the log.
 - Nothing but memory limits the size of a file or a column's name. A report repeats that name for
