@@ -56,7 +56,8 @@ pub spec fn names_repeats(problems: [Problem], sent: [Row]) -> Bool {
 
 spec fn is_complete(row: Row, rules: Rules) -> Bool {
   not row.key.is_empty()
-    and money.parse(row.amount) is not none
+    and money.parse(row.amount) is some(amount)
+    and money.fits(amount, 2)
     and (rules == :lenient or not money.may_be_grouped(row.amount))
 }
 
@@ -79,7 +80,7 @@ pub spec fn are_payments_of(payments: Payments, sent: [Row]) -> Bool {
     and payment.exact_total(payments) == total_of(sent)
 }
 
-pub spec fn total_of(sent: [Row]) -> Int { sent.sum(row => money.parse(row.amount)?.units else 0) }
+pub spec fn total_of(sent: [Row]) -> Int { sent.sum(row => money.parse(row.amount) else 0) }
 
 fn repeated_keys(sent: [Row]) -> List<Problem> {
   claim every key: Text { names(result, key) == is_repeated(sent, key) }
@@ -131,7 +132,7 @@ fn by_key(sent: [Row], rules: Rules, is_cut_off: Bool) -> Payments {
 
     if row.key.is_empty() { problems.push(:missing_key(row.line)) }
     is_ambiguous = rules == :strict and money.may_be_grouped(row.amount)
-    if money.parse(row.amount) is some(amount) and not is_ambiguous {
+    if money.parse(row.amount) is some(amount) and money.fits(amount, 2) and not is_ambiguous {
       payments[row.key] = Payment { amount, details: row.details }
     } else {
       problems.push(:bad_amount(row.line, row.amount))

@@ -7,8 +7,8 @@ fn problems_in(contents: [u8]) -> List<Text> {
 
 test "payments are found by their keys" {
   payments = read("key,amount,payee\nP2,10,Acme\np2,-0.5,\n")
-  expect payments["P2"] == Payment { amount: 10, details: Map.of_pairs([("payee", "Acme")]) }
-  expect payments["p2"] == Payment { amount: -0.5 }
+  expect payments["P2"] == Payment { amount: 10_000, details: Map.of_pairs([("payee", "Acme")]) }
+  expect payments["p2"] == Payment { amount: -500 }
 }
 
 test "a repeated key is rejected, even if the rows are the same or the key has spaces around it" {
@@ -68,9 +68,9 @@ test "however a unit groups its digits, an amount is read as it was meant or is 
     rounded = whole / step * step
     var written = rounded.with_commas().replace(",", notation.between_groups)
     if hundredths is some(digits) { written.add("{notation.point}{digits.zero_pad(2)}") }
-    meant = rounded * 100 + (hundredths else 0) * (if rounded < 0 { -1 } else { 1 })
-    found: Int? = read("key,amount\nP1,\"{written}\"\n")["P1"].amount.units catch _ { none }
-    expect found == meant or (found is none and notation != :plain)
+    meant = rounded * 1000 + (hundredths else 0) * (if rounded < 0 { -10 } else { 10 })
+    found: i128? = read("key,amount\nP1,\"{written}\"\n")["P1"].amount catch _ { none }
+    expect found == i128(meant) or (found is none and notation != :plain)
   }
 }
 

@@ -1,5 +1,5 @@
 // Compares two revisions of a batch, matching their payments by key.
-import ./money { Cents }
+import ./money { Thousandths }
 import ./payment { Amendment, Change, Payment, Payments }
 
 pub data Diff {
@@ -7,15 +7,15 @@ pub data Diff {
   removed: Payments,
   amended: Map<Text, Amendment>,
   unchanged: Payments,
-  total: Change<Cents>,
+  total: Change<Thousandths>,
   count: Change<Size>,
 }
 
 // How much the amended payments add to the batch's total.
-pub fn Diff.amended_difference(self) -> Cents {
+pub fn Diff.amended_difference(self) -> Thousandths {
   claim result == @amended.values().sum(amendment => amendment.amount_difference())
 
-  var difference: Cents = 0
+  var difference: Thousandths = 0
   for _, amendment in @amended { difference += amendment.amount_difference() }
   difference
 }
@@ -89,7 +89,7 @@ pub fn compare(before: Payments, after: Payments) -> Diff {
       == payment.exact_total(diff.added)
         - payment.exact_total(diff.removed)
         + diff.amended.values().sum(amendment => amendment.amount_difference())
-        + _rest.entry_list().sum(entry => entry.value.amount.units)
+        + _rest.entry_list().sum(entry => entry.value.amount)
     invariant after.size - before.size == diff.added.size - diff.removed.size + _rest.size()
 
     was = diff.removed.swap_remove(key) else {

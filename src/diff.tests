@@ -13,13 +13,13 @@ fn batch(rows: [(Str, Amount, Str)]) -> Payments {
 test "each payment lands in its class, and the classes explain the total" {
   diff = compare(
     batch([("kept", 1, "Ann"), ("gone", 20, "Bo"), ("raised", 300, "Cy"), ("moved", 7, "Di")]),
-    batch([("moved", 7, "Ed"), ("new", 4000, "Flo"), ("raised", 300.5, "Cy"), ("kept", 1, "Ann")]),
+    batch([("moved", 7, "Ed"), ("new", 4000, "Flo"), ("raised", 305, "Cy"), ("kept", 1, "Ann")]),
   )
   expect diff.added.keys() == ["new"] and diff.removed.keys() == ["gone"]
   expect diff.amended.keys() == ["moved", "raised"] and diff.unchanged.keys() == ["kept"]
-  expect diff.total == Change<Cents> { before: 32_800, after: 430_850 }
+  expect diff.total == Change<Thousandths> { before: 328, after: 4313 }
   expect diff.count == Change<Size> { before: 4, after: 4 }
-  expect diff.amended_difference() == 50
+  expect diff.amended_difference() == 5
 }
 
 test "against an empty revision, everything is added or removed" {

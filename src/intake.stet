@@ -135,7 +135,7 @@ fn log(batch_name: Str, entry: Entry, decided: Verdict) {
   reason = match decided {
     :accepted(changes) =>
       "{changes.added.size} added, {changes.removed.size} removed, {changes.amended.size} amended, "
-        + "{changes.unchanged.size} unchanged, total {money.format_change(changes.total.after - changes.total.before)}"
+        + "{changes.unchanged.size} unchanged, total {money.format_change(changes.total.after - changes.total.before, 2)}"
     :rejected(rejected) => rejected.summary()
   }
 

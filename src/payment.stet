@@ -1,6 +1,5 @@
 // A payment, and how two versions of one differ.
-import maps
-import ./money { Amount, Cents }
+import ./money { Amount, Thousandths }
 
 // `details` has the other fields, by column name. An empty cell has no entry, so it's the same as a
 // column that the file doesn't have.
@@ -10,13 +9,15 @@ pub data Payment { amount: Amount, details: Map<Text, Text> = Map() }
 pub type Payments = Map<Text, Payment>
 
 pub spec fn exact_total(payments: Payments) -> Int {
-  payments.values().sum(payment => payment.amount.units)
+  payments.values().sum(payment => payment.amount)
 }
 
-pub fn total(payments: Payments) -> Cents {
+pub fn total(payments: Payments) -> Thousandths {
   claim result == exact_total(payments)
 
-  maps.sum(payments, payment => payment.amount.units)
+  var sum: Thousandths = 0
+  for _, payment in payments { sum += payment.amount }
+  sum
 }
 
 pub data Change<T> { before: T, after: T }
@@ -25,9 +26,9 @@ pub data Change<T> { before: T, after: T }
 pub data Amendment { amount: Change<Amount>?, details: Map<Text, Change<Text?>> }
 
 // How much the amendment adds to the batch's total.
-pub fn Amendment.amount_difference(self) -> Cents {
+pub fn Amendment.amount_difference(self) -> Thousandths {
   change = @amount else return 0
-  Cents(change.after.units) - change.before.units
+  change.after - change.before
 }
 
 // Whether a field is reported correctly: with both of its values if they differ, and otherwise not
@@ -50,7 +51,7 @@ pub fn Amendment.is_empty(self) -> Bool { @amount is none and @details.is_empty(
 pub fn compare(before: Payment, after: Payment) -> Amendment {
   claim result.describes(before, after)
   claim result.is_empty() == (before == after)
-  claim result.amount_difference() == after.amount.units - before.amount.units
+  claim result.amount_difference() == after.amount - before.amount
 
   var details = Map<Text, Change<Text?>>()
   for column, value in after.details {

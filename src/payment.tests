@@ -20,8 +20,8 @@ test "the order of the columns doesn't matter" {
 }
 
 test "the largest amounts don't overflow a difference or a total" {
-  low = paying(Amount.units(Int.min_value()), [])
-  high = paying(Amount.units(Int.max_value()), [])
-  expect compare(low, high).amount_difference() == 18_446_744_073_709_551_615
-  expect total(Map.of_pairs([("a", high), ("b", high)])) == 18_446_744_073_709_551_614
+  low = paying(i128(Int.min_value()) * 10, [])
+  high = paying(i128(Int.max_value()) * 10, [])
+  expect compare(low, high).amount_difference() == 184_467_440_737_095_516_150
+  expect total(Map.of_pairs([("a", high), ("b", high)])) == 184_467_440_737_095_516_140
 }

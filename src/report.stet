@@ -21,16 +21,16 @@ pub fn comparison(changes: Diff) -> Text {
 fn section<T>(
   title: Str,
   class: Map<Text, T>,
-  effect: money.Cents,
+  effect: money.Thousandths,
   describe: fn(T) -> Text,
 ) -> Text {
   var text =
-    "\n{title}: {class.size.with_noun("payment", "payments")} ({money.format_change(effect)})\n"
+    "\n{title}: {class.size.with_noun("payment", "payments")} ({money.format_change(effect, 2)})\n"
   for key in class.keys().sorted() { text.add("  {quote.if_needed(key)}{describe(class[key])}\n") }
   text
 }
 
-fn amount_of(listed: Payment) -> Text { "  {money.format(listed.amount.units)}" }
+fn amount_of(listed: Payment) -> Text { "  {money.format(listed.amount, 2)}" }
 
 fn in_full(listed: Payment) -> Text {
   var text = amount_of(listed)
@@ -44,7 +44,7 @@ fn in_full(listed: Payment) -> Text {
 fn changed_fields(amendment: Amendment) -> Text {
   var text = ""
   if amendment.amount is some(amount) {
-    text.add("\n    amount: {money_change(amount.before.units, amount.after.units)}")
+    text.add("\n    amount: {money_change(amount.before, amount.after)}")
   }
 
   for column, change in amendment.details {
@@ -56,6 +56,6 @@ fn changed_fields(amendment: Amendment) -> Text {
 
 fn cell(value: Text?) -> Text { quote.always(value else "") }
 
-fn money_change(before: money.Cents, after: money.Cents) -> Text {
-  "{money.format(before)} -> {money.format(after)} ({money.format_change(after - before)})"
+fn money_change(before: money.Thousandths, after: money.Thousandths) -> Text {
+  "{money.format(before, 2)} -> {money.format(after, 2)} ({money.format_change(after - before, 2)})"
 }
