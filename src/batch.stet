@@ -1,6 +1,7 @@
 // Turns a revision's rows into payments by key, or rejects the whole revision.
+import ./currency { Currency }
 import ./money
-import ./payment { Payment, Payments }
+import ./payment { Money, Payment, Payments }
 import ./rejection { Problem, Rejection }
 import ./rows { Row }
 
@@ -68,7 +69,8 @@ pub spec fn is_acceptable(sent: [Row], rules: Rules) -> Bool {
 
 spec fn holds(payments: Payments, row: Row) -> Bool {
   payments.get(row.key) is some(held)
-    and money.parse(row.amount) == held.amount
+    and money.parse(row.amount) == held.money.amount
+    and Currency.read(row.currency) == held.money.currency
     and identical(held.details, row.details)
 }
 
@@ -77,10 +79,18 @@ pub spec fn are_payments_of(payments: Payments, sent: [Row]) -> Bool {
   payments.size == sent.size
     and (every row in sent { holds(payments, row) })
     and (every key, _ in payments { sent.count(row => row.key == key) > 0 })
-    and payment.exact_total(payments) == total_of(sent)
+    and every currency: Currency {
+      payment.exact_total(payments, currency) == total_of(sent, currency)
+    }
 }
 
-pub spec fn total_of(sent: [Row]) -> Int { sent.sum(row => money.parse(row.amount) else 0) }
+pub spec fn total_of(sent: [Row], currency: Currency) -> Int {
+  sent.sum(row => if Currency.read(row.currency) == currency {
+    money.parse(row.amount) else 0
+  } else {
+    0
+  })
+}
 
 fn repeated_keys(sent: [Row]) -> List<Problem> {
   claim every key: Text { names(result, key) == is_repeated(sent, key) }
@@ -126,14 +136,19 @@ fn by_key(sent: [Row], rules: Rules, is_cut_off: Bool) -> Payments {
       payments.size == done and every each in sent[..done] { holds(payments, each) }
     }
 
-    invariant if problems.is_empty() { payment.exact_total(payments) == total_of(sent[..done]) }
+    invariant if problems.is_empty() {
+      every currency: Currency {
+        payment.exact_total(payments, currency) == total_of(sent[..done], currency)
+      }
+    }
 
     invariant every key, _ in payments { sent[..done].count(each => each.key == key) > 0 }
 
     if row.key.is_empty() { problems.push(:missing_key(row.line)) }
+    currency = Currency.read(row.currency)
     is_ambiguous = rules == :strict and money.may_be_grouped(row.amount)
     if money.parse(row.amount) is some(amount) and money.fits(amount, 2) and not is_ambiguous {
-      payments[row.key] = Payment { amount, details: row.details }
+      payments[row.key] = Payment { money: Money { amount, currency }, details: row.details }
     } else {
       problems.push(:bad_amount(row.line, row.amount))
     }

@@ -7,8 +7,12 @@ fn problems_in(contents: [u8]) -> List<Text> {
 
 test "payments are found by their keys" {
   payments = read("key,amount,payee\nP2,10,Acme\np2,-0.5,\n")
-  expect payments["P2"] == Payment { amount: 10_000, details: Map.of_pairs([("payee", "Acme")]) }
-  expect payments["p2"] == Payment { amount: -500 }
+  expect payments["P2"] == Payment {
+    money: Money { amount: 10_000, currency: :unknown },
+    details: Map.of_pairs([("payee", "Acme")]),
+  }
+
+  expect payments["p2"] == Payment { money: Money { amount: -500, currency: :unknown } }
 }
 
 test "a repeated key is rejected, even if the rows are the same or the key has spaces around it" {
@@ -69,7 +73,7 @@ test "however a unit groups its digits, an amount is read as it was meant or is 
     var written = rounded.with_commas().replace(",", notation.between_groups)
     if hundredths is some(digits) { written.add("{notation.point}{digits.zero_pad(2)}") }
     meant = rounded * 1000 + (hundredths else 0) * (if rounded < 0 { -10 } else { 10 })
-    found: i128? = read("key,amount\nP1,\"{written}\"\n")["P1"].amount catch _ { none }
+    found: i128? = read("key,amount\nP1,\"{written}\"\n")["P1"].money.amount catch _ { none }
     expect found == i128(meant) or (found is none and notation != :plain)
   }
 }

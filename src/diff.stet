@@ -1,23 +1,43 @@
 // Compares two revisions of a batch, matching their payments by key.
-import ./money { Thousandths }
+import ./currency { Currency }
 import ./payment { Amendment, Change, Payment, Payments }
+import ./totals { Totals }
 
 pub data Diff {
   added: Payments,
   removed: Payments,
   amended: Map<Text, Amendment>,
   unchanged: Payments,
-  total: Change<Thousandths>,
+  total: Change<Totals>,
   count: Change<Size>,
 }
 
-// How much the amended payments add to the batch's total.
-pub fn Diff.amended_difference(self) -> Thousandths {
-  claim result == @amended.values().sum(amendment => amendment.amount_difference())
+pub fn Diff.total_change(self) -> Totals { @total.after.minus(@total.before) }
 
-  var difference: Thousandths = 0
-  for _, amendment in @amended { difference += amendment.amount_difference() }
-  difference
+// A class's effect is what it adds to the total of each currency that its payments have.
+pub fn Diff.added_effect(self) -> Totals { payment.total(@added) }
+pub fn Diff.removed_effect(self) -> Totals { Totals().minus(payment.total(@removed)) }
+
+pub fn Diff.amended_effect(self) -> Totals {
+  claim every currency: Currency { result.sum_in(currency) == @amended_effect_on(currency) }
+
+  var effect = Totals()
+  for _, amendment in @amended {
+    Change { before, after } = amendment.money
+    effect.add(before.currency, -before.amount)
+    effect.add(after.currency, after.amount)
+  }
+
+  effect
+}
+
+pub fn Diff.unchanged_effect(self) -> Totals {
+  kept = payment.total(@unchanged)
+  kept.minus(kept)
+}
+
+spec fn Diff.amended_effect_on(self, currency: Currency) -> Int {
+  @amended.values().sum(amendment => amendment.effect_on(currency))
 }
 
 spec fn Diff.classes_with(self, key: Text) -> Int {
@@ -49,12 +69,14 @@ pub spec fn Diff.classifies_all(self, before: Payments, after: Payments) -> Bool
 
 // The totals and the counts are those of the two revisions, and the classes explain the change.
 pub spec fn Diff.reconciles(self, before: Payments, after: Payments) -> Bool {
-  @total.before == payment.exact_total(before)
-    and @total.after == payment.exact_total(after)
-    and @total.after - @total.before
-      == payment.exact_total(@added)
-        - payment.exact_total(@removed)
-        + @amended.values().sum(amendment => amendment.amount_difference())
+  payment.are_totals_of(@total.before, before)
+    and payment.are_totals_of(@total.after, after)
+    and (every currency: Currency {
+      @total.after.sum_in(currency) - @total.before.sum_in(currency)
+        == payment.exact_total(@added, currency)
+          - payment.exact_total(@removed, currency)
+          + @amended_effect_on(currency)
+    })
     and @count.before == before.size
     and @count.after == after.size
     and after.size - before.size == @added.size - @removed.size
@@ -85,11 +107,14 @@ pub fn compare(before: Payments, after: Payments) -> Diff {
       }
     }
 
-    invariant diff.total.after - diff.total.before
-      == payment.exact_total(diff.added)
-        - payment.exact_total(diff.removed)
-        + diff.amended.values().sum(amendment => amendment.amount_difference())
-        + _rest.entry_list().sum(entry => entry.value.amount)
+    invariant every currency: Currency {
+      payment.exact_total(after, currency) - payment.exact_total(before, currency)
+        == payment.exact_total(diff.added, currency)
+          - payment.exact_total(diff.removed, currency)
+          + diff.amended_effect_on(currency)
+          + _rest.entry_list().sum(entry => entry.value.money.part_in(currency))
+    }
+
     invariant after.size - before.size == diff.added.size - diff.removed.size + _rest.size()
 
     was = diff.removed.swap_remove(key) else {

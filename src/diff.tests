@@ -1,11 +1,15 @@
 import ./money { Amount }
+import ./payment { Money }
 
 fn batch(rows: [(Str, Amount, Str)]) -> Payments {
   Map.of(
     rows,
     ((key, amount, payee)) => (
       copy key,
-      Payment { amount, details: Map.of_pairs([("payee", payee)]) },
+      Payment {
+        money: Money { amount, currency: :unknown },
+        details: Map.of_pairs([("payee", payee)]),
+      },
     ),
   )
 }
@@ -17,9 +21,9 @@ test "each payment lands in its class, and the classes explain the total" {
   )
   expect diff.added.keys() == ["new"] and diff.removed.keys() == ["gone"]
   expect diff.amended.keys() == ["moved", "raised"] and diff.unchanged.keys() == ["kept"]
-  expect diff.total == Change<Thousandths> { before: 328, after: 4313 }
+  expect diff.total.before.sum_in(:unknown) == 328 and diff.total.after.sum_in(:unknown) == 4313
   expect diff.count == Change<Size> { before: 4, after: 4 }
-  expect diff.amended_difference() == 5
+  expect diff.amended_effect().sum_in(:unknown) == 5
 }
 
 test "against an empty revision, everything is added or removed" {
@@ -30,5 +34,11 @@ test "against an empty revision, everything is added or removed" {
 
 test "changes that cancel out in the total are still listed" {
   diff = compare(batch([("a", 1, "Ann"), ("b", 2, "Bo")]), batch([("a", 2, "Ann"), ("b", 1, "Bo")]))
-  expect diff.amended.size == 2 and diff.amended_difference() == 0
+  expect diff.amended.size == 2 and diff.amended_effect().sum_in(:unknown) == 0
+}
+
+test "the largest amounts don't overflow a difference" {
+  low = batch([("a", i128(Int.min_value()) * 10, "Ann")])
+  high = batch([("a", i128(Int.max_value()) * 10, "Ann")])
+  expect compare(low, high).amended_effect().sum_in(:unknown) == 184_467_440_737_095_516_150
 }

@@ -3,7 +3,7 @@ import logging
 import ./archive { Archive }
 import ./batch
 import ./history { Entry }
-import ./money
+import ./report
 import ./revision { FileName }
 import ./verdict { Baseline, Verdict }
 
@@ -133,9 +133,7 @@ fn checked_copy(reports: Archive, batch_name: Str, entry: Entry) -> List<u8> {
 
 fn log(batch_name: Str, entry: Entry, decided: Verdict) {
   reason = match decided {
-    :accepted(changes) =>
-      "{changes.added.size} added, {changes.removed.size} removed, {changes.amended.size} amended, "
-        + "{changes.unchanged.size} unchanged, total {money.format_change(changes.total.after - changes.total.before, 2)}"
+    :accepted(changes) => report.summary(changes)
     :rejected(rejected) => rejected.summary()
   }
 

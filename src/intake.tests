@@ -200,3 +200,67 @@ test "an amount with three digits after its point is rejected, and one with four
 
   expect report_in("0002-r2-accepted").contains("Total: 0.00 -> 112.50 (+112.50)")
 }
+
+fn send_with_currencies(file: Str, rows: Str) { send_file(file, "key,amount,currency\n{rows}") }
+
+// Returns an accepted revision's report, below its first two lines and the blank one.
+fn comparison_in(folder: Str) -> Text { report_in(folder).lines()[3..].join("\n") }
+
+test "a batch can start to give currencies, and stop again" {
+  send("rent.r1.csv", "P1,100\n")
+  send_with_currencies("rent.r2.csv", "P1,100,{each("", " ")}\n")
+  expect comparison_in("0002-r2-accepted") == """
+    Payments: 1 -> 1 (0)
+    Total: 100.00 -> 100.00 (0.00)
+
+    Added: 0 payments (0.00)
+
+    Removed: 0 payments (0.00)
+
+    Amended: 0 payments (0.00)
+
+    Unchanged: 1 payment (0.00)
+      P1  100.00
+    """
+
+  send_with_currencies("rent.r3.csv", "P1,100,EUR\n")
+  expect comparison_in("0003-r3-accepted") == """
+    Payments: 1 -> 1 (0)
+    Total ???: 100.00 -> 0.00 (-100.00)
+    Total EUR: 0.00 -> 100.00 (+100.00)
+
+    Added: 0 payments
+
+    Removed: 0 payments
+
+    Amended: 1 payment (-100.00 ???, +100.00 EUR)
+      P1
+        currency: ??? -> EUR (-100.00 ???, +100.00 EUR)
+
+    Unchanged: 0 payments
+    """
+
+  send_with_currencies("rent.r4.csv", "")
+  expect comparison_in("0004-r4-accepted") == """
+    Payments: 1 -> 0 (-1)
+    Total EUR: 100.00 -> 0.00 (-100.00)
+
+    Added: 0 payments
+
+    Removed: 1 payment (-100.00 EUR)
+      P1  100.00 EUR
+
+    Amended: 0 payments
+
+    Unchanged: 0 payments
+    """
+
+  send_with_currencies("rent.r5.csv", "")
+  expect Log.lines.map(line => copy line.cut_text(" unchanged, ").1 else "") == [
+    `total +100.00"`,
+    `total 0.00"`,
+    `total -100.00 ???, +100.00 EUR"`,
+    `total -100.00 EUR"`,
+    `total 0.00"`,
+  ]
+}

@@ -1,34 +1,58 @@
 // A payment, and how two versions of one differ.
-import ./money { Amount, Thousandths }
+import ./currency { Currency }
+import ./money { Amount }
+import ./totals { Totals }
+
+pub data Money { amount: Amount, currency: Currency }
+
+// How much this adds to the total of a currency.
+pub spec fn Money.part_in(self, currency: Currency) -> Int {
+  if @currency == currency { @amount } else { 0 }
+}
 
 // `details` has the other fields, by column name. An empty cell has no entry, so it's the same as a
 // column that the file doesn't have.
-pub data Payment { amount: Amount, details: Map<Text, Text> = Map() }
+pub data Payment { money: Money, details: Map<Text, Text> = Map() }
 
 // The payments of one revision, by key.
 pub type Payments = Map<Text, Payment>
 
-pub spec fn exact_total(payments: Payments) -> Int {
-  payments.values().sum(payment => payment.amount)
+pub spec fn exact_total(payments: Payments, currency: Currency) -> Int {
+  payments.values().sum(payment => payment.money.part_in(currency))
 }
 
-pub fn total(payments: Payments) -> Thousandths {
-  claim result == exact_total(payments)
+pub spec fn has_currency(payments: Payments, currency: Currency) -> Bool {
+  any _, payment in payments { payment.money.currency == currency }
+}
 
-  var sum: Thousandths = 0
-  for _, payment in payments { sum += payment.amount }
-  sum
+// Each currency that a payment is in has a sum, to which only its own payments add.
+pub spec fn are_totals_of(found: Totals, payments: Payments) -> Bool {
+  every currency: Currency {
+    found.sum_in(currency) == exact_total(payments, currency)
+      and found.sums.has(currency) == has_currency(payments, currency)
+  }
+}
+
+pub fn total(payments: Payments) -> Totals {
+  claim are_totals_of(result, payments)
+
+  var found = Totals()
+  for _, payment in payments { found.add(payment.money.currency, payment.money.amount) }
+  found
 }
 
 pub data Change<T> { before: T, after: T }
 
-// The fields of a payment that differ between two revisions.
-pub data Amendment { amount: Change<Amount>?, details: Map<Text, Change<Text?>> }
+// How a payment differs between two revisions. `details` has only the fields that differ, but
+// `money` is there even if it doesn't, since a heading names the currencies of all its payments.
+pub data Amendment { money: Change<Money>, details: Map<Text, Change<Text?>> }
 
-// How much the amendment adds to the batch's total.
-pub fn Amendment.amount_difference(self) -> Thousandths {
-  change = @amount else return 0
-  change.after - change.before
+pub fn Amendment.lists_amount(self) -> Bool { @money.before.amount != @money.after.amount }
+pub fn Amendment.lists_currency(self) -> Bool { @money.before.currency != @money.after.currency }
+
+// How much the amendment adds to the total of a currency.
+pub spec fn Amendment.effect_on(self, currency: Currency) -> Int {
+  @money.after.part_in(currency) - @money.before.part_in(currency)
 }
 
 // Whether a field is reported correctly: with both of its values if they differ, and otherwise not
@@ -41,17 +65,22 @@ spec fn reports<T: Equal>(listed: Change<T>?, before: T, after: T) -> Bool {
 }
 
 pub spec fn Amendment.describes(self, before: Payment, after: Payment) -> Bool {
-  reports(@amount, before.amount, after.amount) and every column: Text {
-    reports(@details.get(column), before.details.get(column), after.details.get(column))
-  }
+  @money.before == before.money
+    and @money.after == after.money
+    and @lists_amount() == (before.money.amount != after.money.amount)
+    and @lists_currency() == (before.money.currency != after.money.currency)
+    and every column: Text {
+      reports(@details.get(column), before.details.get(column), after.details.get(column))
+    }
 }
 
-pub fn Amendment.is_empty(self) -> Bool { @amount is none and @details.is_empty() }
+pub fn Amendment.is_empty(self) -> Bool {
+  not @lists_amount() and not @lists_currency() and @details.is_empty()
+}
 
 pub fn compare(before: Payment, after: Payment) -> Amendment {
   claim result.describes(before, after)
   claim result.is_empty() == (before == after)
-  claim result.amount_difference() == after.amount - before.amount
 
   var details = Map<Text, Change<Text?>>()
   for column, value in after.details {
@@ -79,11 +108,5 @@ pub fn compare(before: Payment, after: Payment) -> Amendment {
     if not after.details.has(column) { details[column] = Change { before: value, after: none } }
   }
 
-  amount = if before.amount != after.amount {
-    Change { before: before.amount, after: after.amount }
-  } else {
-    none
-  }
-
-  Amendment { amount, details }
+  Amendment { money: Change { before: before.money, after: after.money }, details }
 }

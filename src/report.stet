@@ -1,39 +1,97 @@
 // Writes the comparison of two revisions for the treasury team to read.
+import ./currency { Currency }
 import ./diff { Diff }
-import ./money
-import ./payment { Amendment, Payment }
+import ./money { Thousandths }
+import ./payment { Amendment, Change, Money, Payment }
 import ./quote
+import ./totals { Totals }
+
+// If neither revision has a currency, there's one total, and no figure has a code.
+type Style = plain | with_codes
+
+fn style_of(changes: Diff) -> Style {
+  has_currency = changes.total_change().sums.any((currency, _) => currency != :unknown)
+  if has_currency { :with_codes } else { :plain }
+}
 
 pub fn comparison(changes: Diff) -> Text {
-  (count, total) = (changes.count, changes.total)
+  (count, style) = (changes.count, style_of(changes))
   count_change = count.after - count.before
   [
     "Payments: {count.before} -> {count.after} ({if count_change > 0 { "+" } else { "" }}{count_change})\n",
-    "Total: {money_change(total.before, total.after)}\n",
-    section("Added", changes.added, payment.total(changes.added), in_full),
-    section("Removed", changes.removed, -payment.total(changes.removed), in_full),
-    section("Amended", changes.amended, changes.amended_difference(), changed_fields),
-    section("Unchanged", changes.unchanged, 0, amount_of),
+    style.total_lines(changes),
+    style.section("Added", changes.added, changes.added_effect(), in_full),
+    style.section("Removed", changes.removed, changes.removed_effect(), in_full),
+    style.section("Amended", changes.amended, changes.amended_effect(), changed_fields),
+    style.section("Unchanged", changes.unchanged, changes.unchanged_effect(), amount_of),
   ].join("")
 }
 
-// Lists one class in the order of its keys. `effect` is what the class adds to the batch's total.
-fn section<T>(
-  title: Str,
-  class: Map<Text, T>,
-  effect: money.Thousandths,
-  describe: fn(T) -> Text,
-) -> Text {
-  var text =
-    "\n{title}: {class.size.with_noun("payment", "payments")} ({money.format_change(effect, 2)})\n"
-  for key in class.keys().sorted() { text.add("  {quote.if_needed(key)}{describe(class[key])}\n") }
+// One line for the log.
+pub fn summary(changes: Diff) -> Text {
+  "{changes.added.size} added, {changes.removed.size} removed, {changes.amended.size} amended, "
+    + "{changes.unchanged.size} unchanged, total {style_of(changes).effect(changes.total_change())}"
+}
+
+fn Style.currencies_in(self, listed: Totals) -> List<Currency> {
+  match self {
+    :plain => [:unknown]
+    :with_codes => listed.sums.keys().sorted_by(currency => currency.shown())
+  }
+}
+
+fn Style.code(self, currency: Currency) -> Text {
+  match self {
+    :plain => ""
+    :with_codes => " {currency.shown()}"
+  }
+}
+
+fn Style.amount(self, paid: Money) -> Text { money.format(paid.amount, 2) + @code(paid.currency) }
+
+fn Style.change(self, figure: Thousandths, currency: Currency) -> Text {
+  money.format_change(figure, 2) + @code(currency)
+}
+
+fn Style.effect(self, effect: Totals) -> Text {
+  @currencies_in(effect).map(currency => @change(effect.sum_in(currency), currency)).join(", ")
+}
+
+fn Style.total_lines(self, changes: Diff) -> Text {
+  change = changes.total_change()
+  var text = ""
+  for currency in @currencies_in(change) {
+    before = money.format(changes.total.before.sum_in(currency), 2)
+    after = money.format(changes.total.after.sum_in(currency), 2)
+    difference = money.format_change(change.sum_in(currency), 2)
+    text.add("Total{@code(currency)}: {before} -> {after} ({difference})\n")
+  }
+
   text
 }
 
-fn amount_of(listed: Payment) -> Text { "  {money.format(listed.amount, 2)}" }
+// Lists one class in the order of its keys. `effect` is what the class adds to the batch's totals.
+fn Style.section<T>(
+  self,
+  title: Str,
+  class: Map<Text, T>,
+  effect: Totals,
+  describe: fn(T, Style) -> Text,
+) -> Text {
+  var text = "\n{title}: {class.size.with_noun("payment", "payments")}"
+  if self == :plain or not class.is_empty() { text.add(" ({@effect(effect)})") }
+  text.add("\n")
+  for key in class.keys().sorted() {
+    text.add("  {quote.if_needed(key)}{describe(class[key], self)}\n")
+  }
 
-fn in_full(listed: Payment) -> Text {
-  var text = amount_of(listed)
+  text
+}
+
+fn amount_of(listed: Payment, style: Style) -> Text { "  {style.amount(listed.money)}" }
+
+fn in_full(listed: Payment, style: Style) -> Text {
+  var text = amount_of(listed, style)
   for column, value in listed.details {
     text.add("  {quote.if_needed(column)}={quote.always(value)}")
   }
@@ -41,10 +99,22 @@ fn in_full(listed: Payment) -> Text {
   text
 }
 
-fn changed_fields(amendment: Amendment) -> Text {
+fn changed_fields(amendment: Amendment, style: Style) -> Text {
+  Change { before, after } = amendment.money
   var text = ""
-  if amendment.amount is some(amount) {
-    text.add("\n    amount: {money_change(amount.before, amount.after)}")
+  if amendment.lists_amount() {
+    text.add("\n    amount: {style.amount(before)} -> {style.amount(after)}")
+    if not amendment.lists_currency() {
+      text.add(" ({style.change(after.amount - before.amount, after.currency)})")
+    }
+  }
+
+  if amendment.lists_currency() {
+    leaves = style.change(-before.amount, before.currency)
+    joins = style.change(after.amount, after.currency)
+    text.add(
+      "\n    currency: {before.currency.shown()} -> {after.currency.shown()} ({leaves}, {joins})"
+    )
   }
 
   for column, change in amendment.details {
@@ -55,7 +125,3 @@ fn changed_fields(amendment: Amendment) -> Text {
 }
 
 fn cell(value: Text?) -> Text { quote.always(value else "") }
-
-fn money_change(before: money.Thousandths, after: money.Thousandths) -> Text {
-  "{money.format(before, 2)} -> {money.format(after, 2)} ({money.format_change(after - before, 2)})"
-}

@@ -31,6 +31,20 @@ test "a report lists every class, and only the fields that differ" {
     """
 }
 
+test "a change of currency comes after the amount, and before the other fields" {
+  before = "key,iban,amount,currency\nP1,DE11,100,EUR\nP2,DE22,-5,USD\n"
+  after = "key,iban,amount,currency\nP1,CH99,90,CHF\nP2,DE22,-5,GBP\n"
+  expect compare_files(before, after).contains("""
+    Amended: 2 payments (+90.00 CHF, -100.00 EUR, -5.00 GBP, +5.00 USD)
+      P1
+        amount: 100.00 EUR -> 90.00 CHF
+        currency: EUR -> CHF (-100.00 EUR, +90.00 CHF)
+        iban: "DE11" -> "CH99"
+      P2
+        currency: USD -> GBP (+5.00 USD, -5.00 GBP)
+    """)
+}
+
 test "a key, a column or a value can't add a line to the report" {
   text = compare_files("key,amount\n", "key,amount,\"a\nb\"\n\"P1\n  P2\",1,\"x\nTotal: 0\"\n")
   expect text.lines()[4] == `  "P1\u{a}  P2"  1.00  "a\u{a}b"="x\u{a}Total: 0"`

@@ -4,7 +4,13 @@ import unicode
 import ./rejection { Rejection }
 
 // A row as it was sent. Its key may be empty or repeated, and its amount may not be a number.
-pub data Row { line: Size, key: Text, amount: Text, details: Map<Text, Text> = Map() }
+pub data Row {
+  line: Size,
+  key: Text,
+  amount: Text,
+  currency: Text = "",
+  details: Map<Text, Text> = Map(),
+}
 
 // Every real text meets the limit on size in these two, but a proof's texts have none.
 spec fn is_trimmed(field: Text, cell: Text) -> Bool {
@@ -22,6 +28,7 @@ spec fn Row.holds(self, column: Text, cell: Text) -> Bool {
   match column {
     "key" => is_trimmed(@key, cell)
     "amount" => is_trimmed(@amount, cell)
+    "currency" => is_trimmed(@currency, cell)
     "" => cell.is_empty()
     else => if cell.is_empty() { not @details.has(column) } else { @details.get(column) == cell }
   }
@@ -31,7 +38,10 @@ spec fn Row.holds(self, column: Text, cell: Text) -> Bool {
 spec fn Row.stands_for(self, names: [Text], cells: [Text]) -> Bool {
   cells.size == names.size
     and (every index in 0..names.size { @holds(names[index], cells[index]) })
-    and (every column, _ in @details { names.has(column) and column is not "key" | "amount" })
+    and (@currency.is_empty() or names.has("currency"))
+    and (every column, _ in @details {
+      names.has(column) and column is not "key" | "amount" | "currency"
+    })
 }
 
 spec fn are_names_in(names: [Text], header: [Text]) -> Bool {
@@ -139,16 +149,18 @@ fn row_of(names: [Text], cells: [Text], line: Size) -> Row {
   for index, cell in cells {
     invariant every done in 0..index { row.holds(names[done], cells[done]) }
     invariant every column, _ in row.details {
-      names[..index].has(column) and column is not "key" | "amount"
+      names[..index].has(column) and column is not "key" | "amount" | "currency"
     }
 
     invariant row.key.is_empty() or names[..index].has("key")
     invariant row.amount.is_empty() or names[..index].has("amount")
+    invariant row.currency.is_empty() or names[..index].has("currency")
 
     if cell.is_empty() { continue }
     match names[index] {
       "key" => row.key = unicode.trim(cell)  // A stray space mustn't hide a repeated key.
       "amount" => row.amount = unicode.trim(cell)
+      "currency" => row.currency = unicode.trim(cell)
       "" => fail Rejection.of(:unnamed_column(line))
       column => row.details[column] = cell
     }

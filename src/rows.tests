@@ -55,6 +55,7 @@ test "a row that's too short or too long is rejected, and so is a repeated colum
 table Column | header: Str            | read_as: Str {
   key        | "key"                  | "key"
   amount     | "amount"               | "amount"
+  currency   | "currency"             | "currency"
   payee      | "payee"                | "payee"
   due        | "due, \"local\"\ndate" | "due, \"local\"\ndate"
   keyword    | "Überweisungs-Key"     | "überweisungs-key"
@@ -71,13 +72,13 @@ data Heading { rank: u8, is_left_out: Bool, is_shouted: Bool, is_padded: Bool, i
 
 type Blank = empty_line | empty_cells | quoted_cells
 type Blanks = List<Blank> where it.size <= 2
-data Line { blanks_above: Blanks, cells: [Cell; 5], ends_in_crlf: Bool }
+data Line { blanks_above: Blanks, cells: [Cell; 6], ends_in_crlf: Bool }
 type Lines = List<Line> where it.size <= 6
 
 data Sheet {
   has_byte_order_mark: Bool,
   blanks_above: Blanks,
-  headings: [Heading; 7],
+  headings: [Heading; 8],
   lines: Lines,
   blanks_below: Blanks,
   has_last_line_break: Bool,
@@ -155,6 +156,7 @@ fn Sheet.file_and_rows(self) -> (Text, List<Row>) {
       match column {
         :key => row.key = without_spaces_around(value)
         :amount => row.amount = without_spaces_around(value)
+        :currency => row.currency = without_spaces_around(value)
         else => row.details[column.read_as] = value
       }
     }

@@ -1,5 +1,6 @@
 // Decides whether a revision is accepted, and words the report on it.
 import ./batch
+import ./currency { Currency }
 import ./diff { Diff }
 import ./history { Entry, Outcome }
 import ./money
@@ -54,7 +55,9 @@ pub fn judge(number: Int, contents: [u8], baseline: Baseline?) -> Verdict {
 
   // The team is told of all the money and all the rows in the file.
   claim if result is :accepted(changes) and rows.read(contents) returns sent {
-    changes.total.after == batch.total_of(sent) and changes.count.after == sent.size
+    changes.count.after == sent.size and every currency: Currency {
+      changes.total.after.sum_in(currency) == batch.total_of(sent, currency)
+    }
   }
 
   // A row never passes as unchanged unless the baseline has the very same payment.
@@ -63,7 +66,8 @@ pub fn judge(number: Int, contents: [u8], baseline: Baseline?) -> Verdict {
       changes.added.has(row.key)
         or changes.amended.has(row.key)
         or (payments_of(baseline).get(row.key) is some(was)
-          and money.parse(row.amount) == was.amount
+          and money.parse(row.amount) == was.money.amount
+          and Currency.read(row.currency) == was.money.currency
           and was.details == row.details)
     }
   }

@@ -1,0 +1,20 @@
+// The currency that a payment is in.
+import ./quote
+
+// `other` is a cell such as Euro, which is a currency of its own.
+pub type Currency = unknown | code(Text) | other(Text)
+
+// The cell has already lost the spaces around it.
+pub fn Currency.read(cell: Str) -> Currency {
+  if cell.is_empty() { return :unknown }
+  is_code = cell.size == 3 and cell.bytes.all(byte => byte.is_letter())
+  if is_code { :code(cell.upper_ascii()) } else { :other(cell) }
+}
+
+pub fn Currency.shown(self) -> Text {
+  match self {
+    :unknown => "???"
+    :code(code) => code
+    :other(cell) => quote.always(cell)
+  }
+}
