@@ -6,7 +6,8 @@ import ./rejection { Problem, Rejection }
 import ./rows { Row }
 
 // A file that arrives is read strictly. A baseline is read leniently, because an earlier version of
-// the differ may have accepted it without a last line break, or with an amount such as 12.500.
+// the differ may have accepted it without a last line break, with an amount such as 12.500, or with
+// anything at all for a currency.
 pub type Rules = strict | lenient
 
 pub fn read(contents: [u8], rules: Rules = :strict) -> Payments {
@@ -55,8 +56,13 @@ pub spec fn names_repeats(problems: [Problem], sent: [Row]) -> Bool {
   every key: Text { names(problems, key) == is_repeated(sent, key) }
 }
 
-spec fn is_complete(row: Row, rules: Rules) -> Bool {
+spec fn has_currencies(sent: [Row]) -> Bool {
+  any row in sent { not row.currency.is_empty() }
+}
+
+spec fn is_complete(row: Row, rules: Rules, needs_currency: Bool) -> Bool {
   not row.key.is_empty()
+    and (rules == :lenient or not needs_currency or Currency.read(row.currency) is :code(_))
     and money.parse(row.amount) is some(amount)
     and money.fits(amount, 2)
     and (rules == :lenient or not money.may_be_grouped(row.amount))
@@ -64,7 +70,9 @@ spec fn is_complete(row: Row, rules: Rules) -> Bool {
 
 // Nothing in the rows but a repeated key or an incomplete row rejects them, and those always do.
 pub spec fn is_acceptable(sent: [Row], rules: Rules) -> Bool {
-  every row in sent { is_complete(row, rules) and not is_repeated(sent, row.key) }
+  every row in sent {
+    is_complete(row, rules, has_currencies(sent)) and not is_repeated(sent, row.key)
+  }
 }
 
 spec fn holds(payments: Payments, row: Row) -> Bool {
@@ -128,10 +136,12 @@ fn by_key(sent: [Row], rules: Rules, is_cut_off: Bool) -> Payments {
   claim if fails Rejection(rejection) { names_repeats(rejection.problems, sent) }
 
   var problems = repeated_keys(sent), payments = Payments()
+  needs_currency = rules == :strict and sent.any(row => not row.currency.is_empty())
   spec has_no_repeats = problems.is_empty()
   for done, row in sent {
     invariant problems.is_empty()
-      == (has_no_repeats and every each in sent[..done] { is_complete(each, rules) })
+      == (has_no_repeats
+        and every each in sent[..done] { is_complete(each, rules, has_currencies(sent)) })
     invariant if problems.is_empty() {
       payments.size == done and every each in sent[..done] { holds(payments, each) }
     }
@@ -151,6 +161,10 @@ fn by_key(sent: [Row], rules: Rules, is_cut_off: Bool) -> Payments {
       payments[row.key] = Payment { money: Money { amount, currency }, details: row.details }
     } else {
       problems.push(:bad_amount(row.line, row.amount))
+    }
+
+    if needs_currency and currency is not :code(_) {
+      problems.push(:bad_currency(row.line, row.currency))
     }
   }
 

@@ -89,3 +89,24 @@ test "only exactly three digits after the point make an exact amount a bad one" 
 
   expect problems_in("key,amount\nP1,{each("", " ")}{amount}{each("", " ")}\n") == expected
 }
+
+test "if any row has a currency, every row needs a good one" {
+  expect problems_in("key,amount,currency\nA,1,\nB,1, \n").is_empty()
+  expect problems_in("key,amount, Currency\nA,1, eur\u{a0}\nB,1,XYZ\n").is_empty()
+  expect problems_in("key,amount,currency\nA,1, \nB,1,EUR\n,x, Euro\n") == [
+    `line 2 has "" where a currency such as EUR belongs`,
+    "line 4 has no key",
+    `line 4 has "x" where an amount such as 1250.00 belongs`,
+    `line 4 has "Euro" where a currency such as EUR belongs`,
+  ]
+
+  expect problems_in("key,amount,currency\nA,1,€\nB,1,\n") == [
+    `line 2 has "€" where a currency such as EUR belongs`,
+    `line 3 has "" where a currency such as EUR belongs`,
+  ]
+}
+
+test "a baseline isn't refused for its currencies" {
+  payments = read("key,amount,currency\nA,1, Euro\nB,1,\nC,1,usd\n", :lenient)
+  expect payments.map((_, held) => held.money.currency.shown()) == [`"Euro"`, "???", "USD"]
+}

@@ -1,7 +1,7 @@
 // The currency that a payment is in.
 import ./quote
 
-// `other` is a cell such as Euro, which is a currency of its own.
+// `other` is a cell such as Euro, which only an old baseline can have. It's a currency of its own.
 pub type Currency = unknown | code(Text) | other(Text)
 
 // The cell has already lost the spaces around it.

@@ -6,6 +6,7 @@ pub type Problem =
   | repeated_key(key: Text, lines: List<Size>)
   | missing_key(line: Size)
   | bad_amount(line: Size, amount: Text)
+  | bad_currency(line: Size, currency: Text)
   | cut_off
   | not_utf8
   | not_csv(csv.ParseError)
@@ -24,6 +25,8 @@ pub fn Problem.message(self) -> Text {
     :missing_key(line) => "line {line} has no key"
     :bad_amount(line, amount) =>
       "line {line} has {quote.always(amount)} where an amount such as 1250.00 belongs"
+    :bad_currency(line, cell) =>
+      "line {line} has {quote.always(cell)} where a currency such as EUR belongs"
     :cut_off => "the file doesn't end with a line break, so it may be cut off"
     :not_utf8 => "the file isn't UTF-8 text"
     :not_csv(error) => "the file isn't valid CSV: {error}"
