@@ -1,13 +1,13 @@
 // Turns a revision's rows into payments by key, or rejects the whole revision.
 import ./currency { Currency }
-import ./money
+import ./money { Amount, Places }
 import ./payment { Money, Payment, Payments }
 import ./rejection { Problem, Rejection }
 import ./rows { Row }
 
 // A file that arrives is read strictly. A baseline is read leniently, because an earlier version of
-// the differ may have accepted it without a last line break, with an amount such as 12.500, or with
-// anything at all for a currency.
+// the differ may have accepted it without a last line break, with an amount such as 12.500 EUR or
+// 0.50 JPY, or with anything at all for a currency.
 pub type Rules = strict | lenient
 
 pub fn read(contents: [u8], rules: Rules = :strict) -> Payments {
@@ -60,12 +60,17 @@ spec fn has_currencies(sent: [Row]) -> Bool {
   any row in sent { not row.currency.is_empty() }
 }
 
+spec fn has_good_amount(row: Row, rules: Rules) -> Bool {
+  places = Currency.read(row.currency).places()
+  money.parse(row.amount) is some(amount)
+    and (money.fits(amount, places) or (rules == :lenient and money.fits(amount, 2)))
+    and (rules == :lenient or places == 3 or not money.may_be_grouped(row.amount))
+}
+
 spec fn is_complete(row: Row, rules: Rules, needs_currency: Bool) -> Bool {
   not row.key.is_empty()
     and (rules == :lenient or not needs_currency or Currency.read(row.currency) is :code(_))
-    and money.parse(row.amount) is some(amount)
-    and money.fits(amount, 2)
-    and (rules == :lenient or not money.may_be_grouped(row.amount))
+    and has_good_amount(row, rules)
 }
 
 // Nothing in the rows but a repeated key or an incomplete row rejects them, and those always do.
@@ -129,6 +134,16 @@ fn repeated_keys(sent: [Row]) -> List<Problem> {
   problems
 }
 
+fn read_amount(text: Str, places: Places, rules: Rules) -> Amount? {
+  amount = try money.parse(text)
+  is_good = match rules {
+    :strict => money.fits(amount, places) and (places == 3 or not money.may_be_grouped(text))
+    :lenient => money.fits(amount, max(places, 2))
+  }
+
+  if is_good { amount } else { none }
+}
+
 // A rejection lists every problem, with the repeated keys first and a missing line break last.
 fn by_key(sent: [Row], rules: Rules, is_cut_off: Bool) -> Payments {
   claim succeeds == (is_acceptable(sent, rules) and not is_cut_off)
@@ -156,11 +171,10 @@ fn by_key(sent: [Row], rules: Rules, is_cut_off: Bool) -> Payments {
 
     if row.key.is_empty() { problems.push(:missing_key(row.line)) }
     currency = Currency.read(row.currency)
-    is_ambiguous = rules == :strict and money.may_be_grouped(row.amount)
-    if money.parse(row.amount) is some(amount) and money.fits(amount, 2) and not is_ambiguous {
+    if read_amount(row.amount, currency.places(), rules) is some(amount) {
       payments[row.key] = Payment { money: Money { amount, currency }, details: row.details }
     } else {
-      problems.push(:bad_amount(row.line, row.amount))
+      problems.push(:bad_amount(row.line, row.amount, currency.places()))
     }
 
     if needs_currency and currency is not :code(_) {

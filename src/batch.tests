@@ -110,3 +110,23 @@ test "a baseline isn't refused for its currencies" {
   payments = read("key,amount,currency\nA,1, Euro\nB,1,\nC,1,usd\n", :lenient)
   expect payments.map((_, held) => held.money.currency.shown()) == [`"Euro"`, "???", "USD"]
 }
+
+test "an amount may have extra zeros, but no more decimals than its currency" {
+  (code, example, good, bad) = each(
+    ("JPY", "1250", "5 5. 5.0 5.00 5.0000 92233720368547758", "5.5 5.01 5.000 92233720368547759"),
+    ("EUR", "1250.00", "5 5.5 5.01 5.0100", "5.010 5.001 5.0010"),
+    ("kwd", "1250.000", "5 5.5 5.000 5.001 5.0010", "5.0001 92233720368547758.071"),
+  )
+  for amount in good.words() {
+    expect problems_in("key,amount,currency\nA,{amount},{code}\n").is_empty()
+  }
+
+  for amount in bad.words() {
+    expect problems_in("key,amount,currency\nA,{amount},{code}\n")
+      == ["line 2 has \"{amount}\" where an amount such as {example} belongs"]
+  }
+}
+
+test "with no currency, a fraction of a cent is refused, even in a baseline" {
+  expect read("key,amount\nA,{each("1.005", "1.0050")}\n", each(Rules.all)) fails _
+}

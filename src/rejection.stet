@@ -1,11 +1,12 @@
 // The reasons for which a revision is rejected.
 import csv
+import ./money { Places }
 import ./quote
 
 pub type Problem =
   | repeated_key(key: Text, lines: List<Size>)
   | missing_key(line: Size)
-  | bad_amount(line: Size, amount: Text)
+  | bad_amount(line: Size, amount: Text, places: Places)
   | bad_currency(line: Size, currency: Text)
   | cut_off
   | not_utf8
@@ -23,8 +24,10 @@ pub fn Problem.message(self) -> Text {
     :repeated_key(key, lines) =>
       "key {quote.if_needed(key)} is repeated, on lines {lines.map(line => "{line}").join(", ")}"
     :missing_key(line) => "line {line} has no key"
-    :bad_amount(line, amount) =>
-      "line {line} has {quote.always(amount)} where an amount such as 1250.00 belongs"
+    :bad_amount(line, amount, places) => {
+      example = money.format(1_250_000, places)
+      "line {line} has {quote.always(amount)} where an amount such as {example} belongs"
+    }
     :bad_currency(line, cell) =>
       "line {line} has {quote.always(cell)} where a currency such as EUR belongs"
     :cut_off => "the file doesn't end with a line break, so it may be cut off"

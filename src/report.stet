@@ -47,10 +47,12 @@ fn Style.code(self, currency: Currency) -> Text {
   }
 }
 
-fn Style.amount(self, paid: Money) -> Text { money.format(paid.amount, 2) + @code(paid.currency) }
+fn Style.amount(self, paid: Money) -> Text {
+  money.format(paid.amount, paid.currency.places()) + @code(paid.currency)
+}
 
 fn Style.change(self, figure: Thousandths, currency: Currency) -> Text {
-  money.format_change(figure, 2) + @code(currency)
+  money.format_change(figure, currency.places()) + @code(currency)
 }
 
 fn Style.effect(self, effect: Totals) -> Text {
@@ -61,9 +63,9 @@ fn Style.total_lines(self, changes: Diff) -> Text {
   change = changes.total_change()
   var text = ""
   for currency in @currencies_in(change) {
-    before = money.format(changes.total.before.sum_in(currency), 2)
-    after = money.format(changes.total.after.sum_in(currency), 2)
-    difference = money.format_change(change.sum_in(currency), 2)
+    before = money.format(changes.total.before.sum_in(currency), currency.places())
+    after = money.format(changes.total.after.sum_in(currency), currency.places())
+    difference = money.format_change(change.sum_in(currency), currency.places())
     text.add("Total{@code(currency)}: {before} -> {after} ({difference})\n")
   }
 
