@@ -1,5 +1,6 @@
 // Takes one revision from its contents to a saved report and a line in the log.
 import logging
+import system { LogField, LogRecord }
 import ./archive { Archive }
 import ./batch
 import ./history { Entry }
@@ -131,16 +132,25 @@ fn checked_copy(reports: Archive, batch_name: Str, entry: Entry) -> List<u8> {
   saved
 }
 
+// The log cuts a text short after this many bytes, unless it's told otherwise.
+const usual_log_limit = 1000
+
 fn log(batch_name: Str, entry: Entry, decided: Verdict) {
   reason = match decided {
     :accepted(changes) => report.summary(changes)
     :rejected(rejected) => rejected.summary()
   }
 
-  logging.log(if decided is :accepted(_) { :info } else { :warn }, "{entry.outcome}", [
-    ("batch", "{batch_name}"),
-    ("revision", "{entry.revision.number}"),
-    ("report", "{entry.folder_name()}"),
-    ("reason", "{reason}"),
-  ])
+  // Every currency's change has to be there, but not all of a bad cell.
+  limit: Size = if decided is :accepted(_) { Size.max_items() } else { usual_log_limit }
+  level: logging.Level = if decided is :accepted(_) { :info } else { :warn }
+  folder = entry.folder_name()
+  fields = [
+    LogField.text("batch", batch_name),
+    LogField.number("revision", entry.revision.number),
+    LogField.text("report", folder),
+    LogField.text("reason", reason),
+  ]
+
+  Log.record(LogRecord("{entry.outcome}", level, fields, max_text_bytes: limit))
 }

@@ -399,3 +399,19 @@ test "a baseline from before currencies were read is neither refused nor rounded
       P3  9.00 USD
     """
 }
+
+test "the log gives every currency's change, however many there are" {
+  letters = "ABCDEFGHIJKLMNOPQRSTUVWXYZ".char_list()
+  codes = "QZ".char_list().flat_map(a => letters.flat_map(b => letters.map(c => "{a}{b}{c}")))
+  send_with_currencies("rent.r1.csv", codes.reversed().map(code => "{code},1,{code}\n").join(""))
+  expect Log.lines[0].ends_with("total {codes.map(code => "+1.00 {code}").join(", ")}\"")
+}
+
+test "a sender's long cell is still cut short in the log" {
+  send("rent.r1.csv", "A,{"x".repeat(5000)}\n")
+  expect Log.lines == [
+    `warn: rejected batch="rent" revision=1 report="0001-r1-rejected" reason="line 2 has \x22`
+      + "x".repeat(988)
+      + `..."`,
+  ]
+}
