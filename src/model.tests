@@ -28,23 +28,47 @@ pub table Value | sent: Str      | shown: Str {
   two_lines     | "\"Ann,\nBo\"" | `"Ann,\u{a}Bo"`
 }
 
+// These are in the order that a report lists them. A file with no currency column has `missing`.
+pub table Code | sent: Str | shown: Str | places: Int {
+  missing      | ""        | "???"      | 2
+  euro         | "EUR"     | "EUR"      | 2
+  yen          | " jpy"    | "JPY"      | 0
+  dinar        | "Kwd "    | "KWD"      | 3
+  dollar       | "USD"     | "USD"      | 2
+}
+
+pub type GoodCode = Code where it != :missing
+pub type Digit = Int where 0 <= it <= 9
+
 // How a file writes an amount: as 10.50, as 10.5 or as " +010.5000".
 pub type Spelling = usual | shortest | longest
 
-// A row or a column comes before those with a higher rank.
-pub data Slot { cents: Int, values: [Value; 3], spelling: Spelling, rank: u8 }
-pub data Layout { ranks: [u8; 5], is_left_out: [Bool; 3] }
+// A row or a column comes before those with a higher rank. `fils` is for a third decimal.
+pub data Slot {
+  cents: Int,
+  fils: Digit = 0,
+  code: GoodCode = :euro,
+  values: [Value; 3],
+  spelling: Spelling,
+  rank: u8,
+}
+
+pub data Layout { ranks: [u8; 6], is_left_out: [Bool; 3], has_currencies: Bool }
 
 // `slots` has the row of each key, if there is one.
 pub data Sheet { slots: [Slot?; 7], layout: Layout }
 
 pub fn Sheet.empty() -> Sheet {
-  Sheet { slots: [none; 7], layout: Layout { ranks: [0; 5], is_left_out: [false; 3] } }
+  Sheet {
+    slots: [none; 7],
+    layout: Layout { ranks: [0; 6], is_left_out: [false; 3], has_currencies: false },
+  }
 }
 
 pub type Edit =
   | set_row(Key, Slot?)
   | set_amount(Key, cents: Int)
+  | set_code(Key, GoodCode)
   | set_value(Key, Field, Value)
   | respell(Key, Spelling, rank: u8)
   | rearrange(Layout)
@@ -53,6 +77,7 @@ pub fn Sheet.apply(edit self, change: Edit) {
   match change {
     :set_row(key, slot) => @slots[Int(key)] = slot
     :set_amount(key, cents) => if edit @slots[Int(key)] is some(slot) { slot.cents = cents }
+    :set_code(key, code) => if edit @slots[Int(key)] is some(slot) { slot.code = code }
     :set_value(key, field, value) => if edit @slots[Int(key)] is some(slot) {
       slot.values[Int(field)] = value
     }
@@ -63,23 +88,45 @@ pub fn Sheet.apply(edit self, change: Edit) {
   }
 }
 
-fn decimal(cents: i128) -> Text {
-  digits = "{cents.abs()}".pad_start(3, '0')
-  "{if cents < 0 { "-" } else { "" }}{digits.first_bytes(digits.size - 2)}.{digits.last_bytes(2)}"
+// `number` is in thousandths.
+data Figure { number: i128, code: Code }
+
+fn Sheet.figure(self, slot: Slot) -> Figure {
+  code: Code = if @layout.has_currencies { slot.code } else { :missing }
+  number = match code.places {
+    0 => i128(slot.cents / 100) * 1000
+    2 => i128(slot.cents) * 10
+    else => i128(slot.cents) * 10 - slot.cents.sign() * slot.fils
+  }
+
+  Figure { number, code }
+}
+
+fn Figure.negated(self) -> Figure { Figure { number: -@number, code: @code } }
+
+fn Figure.decimal(self) -> Text {
+  digits = "{@number.abs()}".pad_start(4, '0')
+  whole = "{if @number < 0 { "-" } else { "" }}{digits.first_bytes(digits.size - 3)}"
+  if @code.places == 0 { whole } else { "{whole}.{digits.last_bytes(3).first_bytes(@code.places)}" }
+}
+
+fn Figure.shown(self, has_codes: Bool) -> Text {
+  if has_codes { "{@decimal()} {@code.shown}" } else { @decimal() }
 }
 
 fn plus_if(is_rise: Bool) -> Text {
   if is_rise { "+" } else { "" }
 }
 
-fn signed(cents: i128) -> Text { plus_if(cents > 0) + decimal(cents) }
+fn Figure.signed(self, has_codes: Bool) -> Text { plus_if(@number > 0) + @shown(has_codes) }
 
-fn Slot.amount_cell(self) -> Text {
-  usual = decimal(@cents)
-  match @spelling {
+fn Figure.cell(self, spelling: Spelling) -> Text {
+  usual = @decimal()
+  pointed: Text = if @code.places == 0 { "{usual}.00" } else { usual }
+  match spelling {
     :usual => usual
-    :shortest => usual.trim_suffix("0").trim_suffix(".0")
-    :longest => " {if @cents < 0 { "-" } else { "+" }}0{usual.trim_prefix("-")}00"
+    :shortest => pointed.trim_suffix("0").trim_suffix(".0")
+    :longest => " {if @number < 0 { "-" } else { "+" }}0{pointed.trim_prefix("-")}00"
   }
 }
 
@@ -90,20 +137,26 @@ fn Sheet.fields(self) -> List<Field> {
     .sorted_by(field => @layout.ranks[Int(field)])
 }
 
-fn Sheet.line(self, key: Str, amount: Str, cell: fn(Field) -> Text) -> Text {
+fn Sheet.line(self, key: Str, amount: Str, code: Str, cell: fn(Field) -> Text) -> Text {
   var cells = @fields().map(field => (@layout.ranks[Int(field)], cell(field)))
   cells.push((@layout.ranks[3], copy key))
   cells.push((@layout.ranks[4], copy amount))
+  if @layout.has_currencies { cells.push((@layout.ranks[5], copy code)) }
   cells.sorted_by(ranked => ranked.0).map(ranked => copy ranked.1).join(",") + "\n"
 }
 
 pub fn Sheet.row(self, key: Key, slot: Slot) -> Text {
-  @line(key.sent, slot.amount_cell(), field => slot.values[Int(field)].sent)
+  @line(
+    key.sent,
+    @figure(slot).cell(slot.spelling),
+    slot.code.sent,
+    field => slot.values[Int(field)].sent,
+  )
 }
 
 // The header and then the rows, each with its line break.
 pub fn Sheet.records(self) -> List<Text> {
-  var records: List<Text> = [@line("key", "amount", field => field.header)]
+  var records: List<Text> = [@line("key", "amount", "Currency", field => field.header)]
   for key in Key.all.sorted_by(key => @slots[Int(key)]?.rank else 0) {
     if @slots[Int(key)] is some(slot) { records.push(@row(key, slot)) }
   }
@@ -122,17 +175,31 @@ fn Sheet.filled_fields(self, slot: Slot) -> List<Field> {
   @fields().filter(field => @value(slot, field) != :empty)
 }
 
-fn Sheet.in_full(self, key: Key, slot: Slot) -> Text {
-  "{key.shown}  {decimal(slot.cents)}"
+fn Sheet.in_full(self, key: Key, slot: Slot, has_codes: Bool) -> Text {
+  "{key.shown}  {@figure(slot).shown(has_codes)}"
     + @filled_fields(slot).map(field => "  {field.shown}={@value(slot, field).shown}").join("")
 }
 
-fn changed_fields(before: Sheet, was: Slot, after: Sheet, now: Slot) -> Text {
+fn changed_money(was: Figure, now: Figure, has_codes: Bool) -> Text {
   var text = ""
-  if was.cents != now.cents {
-    rise = i128(now.cents) - was.cents
-    text.add("\n    amount: {decimal(was.cents)} -> {decimal(now.cents)} ({signed(rise)})")
+  if was.number != now.number {
+    text.add("\n    amount: {was.shown(has_codes)} -> {now.shown(has_codes)}")
+    if was.code == now.code {
+      rise = Figure { number: now.number - was.number, code: now.code }
+      text.add(" ({rise.signed(has_codes)})")
+    }
   }
+
+  if was.code != now.code {
+    text.add("\n    currency: {was.code.shown} -> {now.code.shown}")
+    text.add(" ({was.negated().signed(true)}, {now.signed(true)})")
+  }
+
+  text
+}
+
+fn changed_fields(before: Sheet, was: Slot, after: Sheet, now: Slot, has_codes: Bool) -> Text {
+  var text = changed_money(before.figure(was), after.figure(now), has_codes)
 
   // A field that was emptied comes after the others.
   var fields = after.filled_fields(now)
@@ -145,39 +212,77 @@ fn changed_fields(before: Sheet, was: Slot, after: Sheet, now: Slot) -> Text {
   text
 }
 
-fn section(title: Str, entries: [(Text, i128)]) -> Text {
-  noun = if entries.size == 1 { "payment" } else { "payments" }
-  "\n{title}: {entries.size} {noun} ({signed(entries.sum(entry => entry.1))})\n"
-    + entries.map(entry => "  {entry.0}\n").join("")
+fn sum_in(figures: [Figure], code: Code) -> Figure {
+  Figure {
+    number: figures.filter(figure => figure.code == code).sum(figure => figure.number),
+    code,
+  }
 }
 
-fn Sheet.count(self) -> Int { @slots.count(slot => slot is not none) }
-fn Sheet.total(self) -> i128 { @slots.sum(slot => i128(slot?.cents else 0)) }
+fn codes_in(figures: [Figure], has_codes: Bool) -> List<Code> {
+  if not has_codes { return [:missing] }
+  Code.all.filter(code => figures.any(figure => figure.code == code))
+}
+
+// `moves` has the payment's old amount, negated, and its new one.
+data Listed { text: Text, moves: List<Figure> }
+
+fn section(title: Str, entries: [Listed], has_codes: Bool) -> Text {
+  noun = if entries.size == 1 { "payment" } else { "payments" }
+  moves = entries.flat_map(entry => copy entry.moves)
+  effects = codes_in(moves, has_codes).map(code => sum_in(moves, code).signed(has_codes))
+  brackets: Text = if effects.is_empty() { "" } else { " ({effects.join(", ")})" }
+  "\n{title}: {entries.size} {noun}{brackets}\n" + entries.map(entry => "  {entry.text}\n").join("")
+}
+
+fn Sheet.figures(self) -> List<Figure> { @slots.filter_map(slot => @figure(try slot)) }
+
+fn total_lines(before: [Figure], after: [Figure], has_codes: Bool) -> Text {
+  var text = ""
+  for code in codes_in(before + after, has_codes) {
+    (was, now) = (sum_in(before, code), sum_in(after, code))
+    rise = Figure { number: now.number - was.number, code }
+    text.add(if has_codes { "Total {code.shown}" } else { "Total" })
+    text.add(": {was.decimal()} -> {now.decimal()} ({rise.signed(false)})\n")
+  }
+
+  text
+}
 
 pub fn comparison(before: Sheet, after: Sheet) -> Text {
-  var added = List<(Text, i128)>(), removed = List<(Text, i128)>()
-  var amended = List<(Text, i128)>(), unchanged = List<(Text, i128)>()
+  (earlier, later) = (before.figures(), after.figures())
+  has_codes = (earlier + later).any(figure => figure.code != :missing)
+  var added = List<Listed>(), removed = List<Listed>()
+  var amended = List<Listed>(), unchanged = List<Listed>()
   for key in Key.all {
     match (before.slots[Int(key)], after.slots[Int(key)]) {
       (none, none) => {}
-      (none, some(now)) => added.push((after.in_full(key, now), i128(now.cents)))
-      (some(was), none) => removed.push((before.in_full(key, was), -i128(was.cents)))
+      (none, some(now)) =>
+        added.push(Listed { text: after.in_full(key, now, has_codes), moves: [after.figure(now)] })
+      (some(was), none) => removed.push(Listed {
+        text: before.in_full(key, was, has_codes),
+        moves: [before.figure(was).negated()],
+      })
       (some(was), some(now)) => {
-        changes = changed_fields(before, was, after, now)
+        changes = changed_fields(before, was, after, now, has_codes)
+        moves: List<Figure> = [before.figure(was).negated(), after.figure(now)]
         if changes.is_empty() {
-          unchanged.push(("{key.shown}  {decimal(now.cents)}", 0))
+          unchanged.push(Listed {
+            text: "{key.shown}  {after.figure(now).shown(has_codes)}",
+            moves,
+          })
         } else {
-          amended.push(("{key.shown}{changes}", i128(now.cents) - was.cents))
+          amended.push(Listed { text: "{key.shown}{changes}", moves })
         }
       }
     }
   }
 
-  (more, rise) = (after.count() - before.count(), after.total() - before.total())
-  "Payments: {before.count()} -> {after.count()} ({plus_if(more > 0)}{more})\n"
-    + "Total: {decimal(before.total())} -> {decimal(after.total())} ({signed(rise)})\n"
-    + section("Added", added)
-    + section("Removed", removed)
-    + section("Amended", amended)
-    + section("Unchanged", unchanged)
+  more = later.size - earlier.size
+  "Payments: {earlier.size} -> {later.size} ({plus_if(more > 0)}{more})\n"
+    + total_lines(earlier, later, has_codes)
+    + section("Added", added, has_codes)
+    + section("Removed", removed, has_codes)
+    + section("Amended", amended, has_codes)
+    + section("Unchanged", unchanged, has_codes)
 }
