@@ -172,6 +172,7 @@ fn by_key(sent: [Row], rules: Rules, is_cut_off: Bool) -> Payments {
     if row.key.is_empty() { problems.push(:missing_key(row.line)) }
     currency = Currency.read(row.currency)
     if read_amount(row.amount, currency.places(), rules) is some(amount) {
+      prove if problems.is_empty() { not payments.has(row.key) }
       payments[row.key] = Payment { money: Money { amount, currency }, details: row.details }
     } else {
       problems.push(:bad_amount(row.line, row.amount, currency.places()))

@@ -12,6 +12,11 @@ pub fn Currency.read(cell: Str) -> Currency {
   if is_code { :code(cell.upper_ascii()) } else { :other(cell) }
 }
 
+// Cells that differ in more than their case are never taken for one currency.
+claim every one: Text, other: Text {
+  if Currency.read(one) == Currency.read(other) { one.upper_ascii() == other.upper_ascii() }
+}
+
 pub fn Currency.places(self) -> Places {
   :code(code) = self else return 2
   match code {

@@ -23,6 +23,11 @@ pub fn Diff.amended_effect(self) -> Totals {
 
   var effect = Totals()
   for _, amendment in @amended {
+    invariant every currency: Currency {
+      effect.sum_in(currency) + _rest.entry_list().sum(entry => entry.value.effect_on(currency))
+        == @amended_effect_on(currency)
+    }
+
     Change { before, after } = amendment.money
     effect.add(before.currency, -before.amount)
     effect.add(after.currency, after.amount)
@@ -80,6 +85,16 @@ pub spec fn Diff.reconciles(self, before: Payments, after: Payments) -> Bool {
     and @count.before == before.size
     and @count.after == after.size
     and after.size - before.size == @added.size - @removed.size
+}
+
+// The figures that a report's headings give add up to the change that its totals and the log give.
+pub proof fn headings_add_up(changes: Diff, before: Payments, after: Payments, currency: Currency) {
+  require changes.reconciles(before, after)
+  claim changes.total_change().sum_in(currency)
+    == changes.added_effect().sum_in(currency)
+      + changes.removed_effect().sum_in(currency)
+      + changes.amended_effect().sum_in(currency)
+  claim changes.unchanged_effect().sum_in(currency) == 0
 }
 
 pub fn compare(before: Payments, after: Payments) -> Diff {

@@ -39,10 +39,19 @@ pub fn parse(text: Str) -> Amount? {
 // A unit that groups digits with a point writes 12.500 for twelve and a half thousand.
 pub fn may_be_grouped(text: Str) -> Bool { text.cut('.') is (_, some(digits)) and digits.size == 3 }
 
-// Shows more places than it's asked for if the figure needs them, so nothing is ever rounded.
-pub fn format(figure: Thousandths, places: Places) -> Text {
+// Returns the digits to show, and how many come after the point. That's more than it's asked for if
+// the figure needs them, as an old baseline's 0.50 JPY does.
+fn digits_of(figure: Thousandths, places: Places) -> (i128, Places) {
+  // No figure is ever rounded.
+  claim result.0 * 10.pow(3 - result.1) == figure
+
   shown: Places = if fits(figure, places) { places } else if fits(figure, 2) { 2 } else { 3 }
-  decimal.text(figure / thousandths_in_last(shown), shown)
+  (figure / thousandths_in_last(shown), shown)
+}
+
+pub fn format(figure: Thousandths, places: Places) -> Text {
+  (digits, shown) = digits_of(figure, places)
+  decimal.text(digits, shown)
 }
 
 // Like `format`, but a rise has a plus sign.

@@ -37,7 +37,18 @@ pub fn total(payments: Payments) -> Totals {
   claim are_totals_of(result, payments)
 
   var found = Totals()
-  for _, payment in payments { found.add(payment.money.currency, payment.money.amount) }
+  for _, payment in payments {
+    invariant every currency: Currency {
+      found.sum_in(currency) + _rest.entry_list().sum(entry => entry.value.money.part_in(currency))
+        == exact_total(payments, currency)
+    }
+
+    invariant every currency, _ in found.sums { has_currency(payments, currency) }
+    invariant every key, each in payments { _rest.has(key) or found.sums.has(each.money.currency) }
+
+    found.add(payment.money.currency, payment.money.amount)
+  }
+
   found
 }
 

@@ -72,6 +72,16 @@ pub fn judge(number: Int, contents: [u8], baseline: Baseline?) -> Verdict {
     }
   }
 
+  // A payment whose currency has changed is always amended, and its currency is listed.
+  claim if result is :accepted(changes) and rows.read(contents) returns sent {
+    every row in sent {
+      if payments_of(baseline).get(row.key) is some(was)
+          and Currency.read(row.currency) != was.money.currency {
+        changes.amended.get(row.key) is some(amendment) and amendment.lists_currency()
+      }
+    }
+  }
+
   // A file that stops partway through a line is never accepted.
   claim if result is :accepted(_) { contents.last() == '\n' }
 
