@@ -41,9 +41,9 @@ None.
 - An amount may be zero or negative, since a batch may hold a reversal.
 - A payment's currency is its `currency` cell: three letters from A to Z, in either case, shown in
   capitals. If any row fills that cell, every row needs a good one.
-- BIF, CLP, DJF, GNF, ISK, JPY, KMF, KRW, PYG, RWF, UGX, VND, VUV, XAF, XOF and XPF have no decimals.
-  BHD, IQD, JOD, KWD, LYD, OMR and TND have three. Any other code has two, as does a missing or bad
-  one.
+- BIF, CLP, DJF, GNF, ISK, JPY, KMF, KRW, PYG, RWF, UGX, VND, VUV, XAF, XOF and XPF have no
+  decimals. BHD, IQD, JOD, KWD, LYD, OMR and TND have three. Any other code has two, as does a
+  missing or bad one.
 - Amounts are compared as numbers, so 10 is 10.00. One is rejected if it's finer than its currency's
   decimals, has a comma, an inner space or an exponent, or is outside -92233720368547758.08 to
   92233720368547758.07. So is one with exactly three digits after its point, since 12.500 may mean
@@ -57,8 +57,8 @@ None.
   new amount joins the other. Its amount is listed only if the number differs, and then without a
   difference. The amount comes first, then the currency, then other fields.
 - A baseline from before currencies were read is never refused or rounded for them. An empty cell
-  there is `???`. A cell such as `Euro` is a currency of its own, shown in quotes, and isn't the same
-  as `EURO`. If a currency has no decimals, a figure with a fraction is shown with two.
+  there is `???`. A cell such as `Euro` is a currency of its own, shown in quotes, and isn't the
+  same as `EURO`. If a currency has no decimals, a figure with a fraction is shown with two.
 - A column that a revision lacks counts as empty cells, and the order of rows and columns is
   ignored.
 - A rejection lists every repeated key, then each line's missing key, bad amount and bad currency,

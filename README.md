@@ -44,6 +44,12 @@ The report is:
 - **It has to end with a line break,** LF or CR LF, or it's rejected, since it may be cut off. A cut
   exactly between two rows can't be seen: that file is accepted, and the rows after the cut show as
   removed.
+- **A batch may mix currencies,** in a column named `currency`. If any row has one, every row needs
+  a code of three letters. Each currency then has its own total, as in
+  `Total JPY: 150000 -> 140000 (-10000)`, and nothing is converted. Amounts are read and shown with
+  their currency's decimals, such as none for JPY, two for EUR and three for KWD.
+- **Two mistakes with currencies can't be seen.** A mistyped code, such as EUT, is a currency of its
+  own. And 12.500 KWD is always twelve and a half, even if its sender meant 12500.
 - **Each revision gets a folder** under reports, whose name ends in `accepted` or `rejected`. It has
   report.txt, a copy of the file in revision.csv, and its checksum in revision.sha256. The last
   accepted one is the baseline. To retire a batch, remove its files from the drop folder, and then
@@ -54,18 +60,18 @@ The report is:
   whether a copy is right.
 - **Two kinds of edit aren't caught.** One is a folder that's deliberately forged, checksum and all.
   The other is in a folder with no checksum, because an earlier version of the differ wrote it or
-  someone removed that file. Such a baseline is taken as it stands, and read as it was then.
+  someone removed that file. Such a baseline is taken as it stands, with the amounts it had then.
 - **The log,** on standard error, gives each revision's batch, verdict and reason.
 - **It can be stopped at any time,** and catches up when it's started again. It exits with 1 if it
   can't start or can no longer watch the drop folder, or within a minute if either folder is
   removed, moved or replaced. It exits with 2 for a wrong command line.
 
 Revisions are held in memory. Comparing two of a million payments each, with five columns, takes a
-few seconds and about 1.8 GB. A file that needs more than the machine has is named in the log, and
+few seconds and about 1.9 GB. A file that needs more than the machine has is named in the log, and
 other batches go on. If other programs share the machine, set a lower limit, as in `STET_MEMORY=4G`,
 or Linux may kill the differ first.
 
-NOTES.md has the finer rules and limits, and the one open question.
+NOTES.md has the finer rules and limits.
 
 ## Taking back a revision
 If rent.r22.csv was sent in mistake for r2 and accepted, r2 to r21 would be rejected as late. To
@@ -90,15 +96,20 @@ out a panic, and they rely on the claims of Stet's own libraries.
   row, with every cell under its own column. That a valid file is read and an invalid one refused
   is only tested, as are the line numbers and what number an amount's text stands for.
 - **The verdict.** A revision is accepted exactly when its rows can be read, each has a key and a
-  good amount, no key is repeated, the file ends with a line break and its number isn't below the
-  baseline's. If its rows can be read, a rejection names every repeated key and no other. The other
-  reasons given are only tested, and so is which amounts are good, such as 12.50 but not 12.500.
+  good amount, each has a currency code or none has a currency, no key is repeated, the file ends
+  with a line break and its number isn't below the baseline's. If its rows can be read, a rejection
+  names every repeated key and no other. The other reasons given are only tested, and so is which
+  codes and amounts are good, such as 12.50 EUR but not 12.500 EUR or 0.5 JPY.
 - **The comparison** leads from the baseline, or from nothing if there's none, to the file, with one
   payment for each row. Every key in either is in exactly one class, and it's the right one. An
   amended payment has at least one field listed. Those are exactly the fields that differ, with
-  their old and new values.
-- **The totals** and counts are those of the two revisions. The change in the total equals the added
-  amounts, minus the removed ones, plus the differences of the amended ones.
+  their old and new values. A payment whose currency has changed is always amended, and cells that
+  differ in more than their case and the spaces around them are never one currency.
+- **The totals** and counts are those of the two revisions. Each currency has its own total, to
+  which only its own payments add. The change in it equals the added amounts, minus the removed
+  ones, plus the effect of the amended ones, and the figures for the headings add up to it.
+- **No figure is rounded** to fit its currency's decimals when it's shown. That none is rounded as
+  it's read is only tested, as is putting each figure in the text beside the right code.
 - **The baseline** that a file is judged against is read from the saved copy of the last accepted
   entry in its batch's folder. Those bytes are only used if they match the entry's checksum, or if
   it has none. The bytes of an accepted file are read back as the same payments, and a rejected
@@ -117,13 +128,15 @@ names and their order, or telling when a file is finished or a folder is lost.
 
 - Drawn CSV files are read back, with quotes, line breaks, blank rows and columns in any order.
 - Drawn files are cut at every byte, and drawn amounts are written in six notations.
-- Reports are compared with a model (src/model.tests), on drawn pairs of revisions.
+- Reports are compared with a model (src/model.tests), on drawn pairs of revisions, with and
+  without currencies.
 - Drawn histories of two batches run through the real main on a simulated machine, with rejected,
   cut-off, late, re-sent and withdrawn revisions, edited copies, restarts, power cuts and full
   disks. Every saved file is compared with a model (src/model_folders.tests). Fixed histories also
   fail partway through saving.
 - An upload begins at each step of reading a file, and either folder is lost in five ways.
-- The scripts in test/ run the built program on real files, and on files too large for its memory.
+- The scripts in test/ run the built program on real files, on a batch with every possible code, and
+  on files too large for its memory.
 
 At run time it checks that a batch's folders have no gap, and that the baseline's copy matches its
 checksum and is a valid batch.
