@@ -1,7 +1,13 @@
 # Notes
 
 ## Open questions
-None.
+- A baseline that was accepted while leading zeros still counted may have two payments under what is
+  now one key, such as 007 and 7. Which of them does the next revision's row continue? For now it's
+  the one that's spelled the same, or else one that's unchanged, or else the first in a report's
+  order. The others are listed as removed, so that no payment or money goes missing (rules 1 and 4).
+  That one report can then show a key in two classes, under different spellings, which SPEC.md
+  otherwise rules out. A new revision that still has both is rejected, so its unit has to give one
+  of them another key.
 
 ## Rules that must always hold
 1. Every payment in either revision is listed exactly once, as added, removed, amended or unchanged.
@@ -19,6 +25,10 @@ None.
 8. Amounts in different currencies are never added together or subtracted from each other, in a
    report or the log.
 9. No amount is ever rounded, and a change of currency is never reported as unchanged.
+10. Gaining or losing leading zeros in a key of digits doesn't turn a payment into one removed and
+    one added.
+11. Two keys that differ in anything else, apart from the spaces around them, are never taken for
+    one.
 
 ## Other rules
 - A revision is a CSV file with `key` and `amount` columns, named `BATCH.rN.csv`.
@@ -34,8 +44,11 @@ None.
   by the saved checksum, or by the copy in a folder that has none. So an edit to any copy but the
   baseline's has no effect, unless its folder has no checksum.
 - Keys, amounts and currencies lose the spaces around them, so a cell of spaces there is an empty
-  one. Column names lose those too, and ignore case. Otherwise keys, batch names and cells are
+  one. Column names lose those too, and ignore case. In a key made only of the digits 0 to 9, of
+  any length, leading zeros don't count, so 0 is 000. Otherwise keys, batch names and cells are
   compared exactly.
+- A file that has both 007 and 7 repeats a key, which is named as its first row spells it. A
+  baseline that has both is never refused for that.
 - Keys that only look alike are different payments: `P1`, `p1` and `P1` with an invisible character,
   and the two ways that Unicode has to write `ü`, which a report shows alike.
 - An amount may be zero or negative, since a batch may hold a reversal.
@@ -70,8 +83,10 @@ None.
   report is saved, so a crash or a disk error between the two leaves a report with none in the log.
 - Nothing but memory limits the size of a file or a column's name. A report repeats that name for
   each added or removed payment, so a name of 100 KB on 5,000 rows makes a report of 500 MB.
-- A report lists each class in the order of its keys. It shows a control character, an unusual space
-  or an invisible character as an escape, such as `\u{a0}`.
+- A report spells each key as the new revision does, or as the baseline does if the payment was
+  removed. A change in a key's leading zeros isn't an amendment, and isn't mentioned.
+- A report lists each class in the order of those spellings, character by character. It shows a
+  control character, an unusual space or an invisible character as an escape, such as `\u{a0}`.
 - An empty or unreadable file, a link, a pipe, a subfolder and a file with another kind of name get
   a warning in the log and no report, and so does whatever lands in a subfolder. A name in the drop
   folder that starts with a dot gets neither.
