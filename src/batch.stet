@@ -1,5 +1,6 @@
 // Turns a revision's rows into payments by key, or rejects the whole revision.
 import ./currency { Currency }
+import ./keys
 import ./money { Amount, Places }
 import ./payment { Money, Payment, Payments }
 import ./rejection { Problem, Rejection }
@@ -7,15 +8,23 @@ import ./rows { Row }
 
 // A file that arrives is read strictly. A baseline is read leniently, because an earlier version of
 // the differ may have accepted it without a last line break, with an amount such as 12.500 EUR or
-// 0.50 JPY, or with anything at all for a currency.
+// 0.50 JPY, with anything at all for a currency, or with both 007 and 7 for keys.
 pub type Rules = strict | lenient
+
+// Two rows repeat a key if this is the same for both.
+pub fn Rules.identity(self, key: Str) -> Str {
+  match self {
+    :strict => keys.shortest(key)
+    :lenient => key
+  }
+}
 
 pub fn read(contents: [u8], rules: Rules = :strict) -> Payments {
   claim if rows.read(contents) fails _ { fails }
   claim if rows.read(contents) returns sent {
     succeeds == (is_acceptable(sent, rules) and (rules == :lenient or contents.last() == '\n'))
       and (if succeeds { are_payments_of(result, sent) })
-      and (if fails Rejection(rejection) { names_repeats(rejection.problems, sent) })
+      and (if fails Rejection(rejection) { names_repeats(rejection.problems, sent, rules) })
   }
 
   is_cut_off = rules == :strict and contents.last() != '\n'
@@ -44,16 +53,24 @@ proof fn rows_decide_payments(sent: [Row], one: Payments, other: Payments) {
   }
 }
 
-pub spec fn is_repeated(sent: [Row], key: Text) -> Bool {
-  not key.is_empty() and sent.count(row => row.key == key) > 1
+spec fn rows_with(sent: [Row], identity: Text, rules: Rules) -> Int {
+  sent.count(row => rules.identity(row.key) == identity)
 }
 
-pub spec fn names(problems: [Problem], key: Text) -> Bool {
-  any problem in problems { problem is :repeated_key(named, _) and named == key }
+pub spec fn is_repeated(sent: [Row], identity: Text, rules: Rules) -> Bool {
+  not identity.is_empty() and rows_with(sent, identity, rules) > 1
 }
 
-pub spec fn names_repeats(problems: [Problem], sent: [Row]) -> Bool {
-  every key: Text { names(problems, key) == is_repeated(sent, key) }
+pub spec fn names(problems: [Problem], identity: Text, rules: Rules) -> Bool {
+  any problem in problems {
+    problem is :repeated_key(named, _) and rules.identity(named) == identity
+  }
+}
+
+pub spec fn names_repeats(problems: [Problem], sent: [Row], rules: Rules) -> Bool {
+  every identity: Text {
+    names(problems, identity, rules) == is_repeated(sent, identity, rules)
+  }
 }
 
 spec fn has_currencies(sent: [Row]) -> Bool {
@@ -76,7 +93,8 @@ spec fn is_complete(row: Row, rules: Rules, needs_currency: Bool) -> Bool {
 // Nothing in the rows but a repeated key or an incomplete row rejects them, and those always do.
 pub spec fn is_acceptable(sent: [Row], rules: Rules) -> Bool {
   every row in sent {
-    is_complete(row, rules, has_currencies(sent)) and not is_repeated(sent, row.key)
+    is_complete(row, rules, has_currencies(sent))
+      and not is_repeated(sent, rules.identity(row.key), rules)
   }
 }
 
@@ -105,30 +123,38 @@ pub spec fn total_of(sent: [Row], currency: Currency) -> Int {
   })
 }
 
-fn repeated_keys(sent: [Row]) -> List<Problem> {
-  claim every key: Text { names(result, key) == is_repeated(sent, key) }
-  claim result.is_empty() == every row in sent { not is_repeated(sent, row.key) }
+// The lines that have one key, and how the first of them spells it.
+data Uses { spelling: Str, lines: List<Size> = [] }
 
-  var lines_by_key = Map<Text, List<Size>>()
+fn repeated_keys(sent: [Row], rules: Rules) -> List<Problem> {
+  claim names_repeats(result, sent, rules)
+  claim result.is_empty()
+    == every row in sent { not is_repeated(sent, rules.identity(row.key), rules) }
+
+  var found = Map<Text, Uses>()
   for done, row in sent {
-    invariant every key: Text {
-      (lines_by_key.get(key)?.size else 0) == sent[..done].count(each => each.key == key)
+    invariant every identity: Text {
+      (found.get(identity)?.lines.size else 0) == rows_with(sent[..done], identity, rules)
     }
 
-    lines_by_key.get_or_insert(row.key, []).push(row.line)
+    invariant every identity, used in found { rules.identity(used.spelling) == identity }
+
+    found.get_or_insert(rules.identity(row.key), Uses { spelling: row.key }).lines.push(row.line)
   }
 
   var problems = List<Problem>()
-  for key, lines in lines_by_key {
+  for identity, used in found {
     invariant every other: Text {
-      names(problems, other) == (is_repeated(sent, other) and not _rest.has(other))
+      names(problems, other, rules) == (is_repeated(sent, other, rules) and not _rest.has(other))
     }
 
     invariant every problem in problems {
-      problem is :repeated_key(named, _) and is_repeated(sent, named)
+      problem is :repeated_key(named, _) and is_repeated(sent, rules.identity(named), rules)
     }
 
-    if not key.is_empty() and lines.size > 1 { problems.push(:repeated_key(key, lines)) }
+    if not identity.is_empty() and used.lines.size > 1 {
+      problems.push(:repeated_key(used.spelling, used.lines))
+    }
   }
 
   problems
@@ -148,9 +174,9 @@ fn read_amount(text: Str, places: Places, rules: Rules) -> Amount? {
 fn by_key(sent: [Row], rules: Rules, is_cut_off: Bool) -> Payments {
   claim succeeds == (is_acceptable(sent, rules) and not is_cut_off)
   claim if succeeds { are_payments_of(result, sent) }
-  claim if fails Rejection(rejection) { names_repeats(rejection.problems, sent) }
+  claim if fails Rejection(rejection) { names_repeats(rejection.problems, sent, rules) }
 
-  var problems = repeated_keys(sent), payments = Payments()
+  var problems = repeated_keys(sent, rules), payments = Payments()
   needs_currency = rules == :strict and sent.any(row => not row.currency.is_empty())
   spec has_no_repeats = problems.is_empty()
   for done, row in sent {

@@ -20,6 +20,19 @@ test "a repeated key is rejected, even if the rows are the same or the key has s
   expect problems_in("key,amount\nP1,10\nP2,5\n{again}\n") == ["key P1 is repeated, on lines 2, 4"]
 }
 
+test "a number is repeated whatever its leading zeros, and is named as it's first spelled" {
+  expect problems_in("key,amount\n007,1\n0,1\n7,2\n70,1\n 07 ,1\n000,1\n,1\nP7,1\nP07,1\n") == [
+    "key 007 is repeated, on lines 2, 4, 6",
+    "key 0 is repeated, on lines 3, 7",
+    "line 8 has no key",
+  ]
+}
+
+test "a baseline may spell one number in two ways, but can't have one spelling twice" {
+  expect read("key,amount\n007,1\n7,2\n", :lenient).keys() == ["007", "7"]
+  expect read("key,amount\n007,1\n007,2\n", :lenient) fails _
+}
+
 test "every problem is listed, and the repeated keys come first" {
   expect problems_in("key,amount\n,1\nA,1.005\nB,1\nA,1\n,2\nB,\nB,1\n") == [
     "key A is repeated, on lines 3, 5",

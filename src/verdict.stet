@@ -3,6 +3,7 @@ import ./batch
 import ./currency { Currency }
 import ./diff { Diff }
 import ./history { Entry, Outcome }
+import ./keys
 import ./money
 import ./payment { Payments }
 import ./quote
@@ -38,7 +39,7 @@ pub fn judge(number: Int, contents: [u8], baseline: Baseline?) -> Verdict {
 
   // A rejection names every repeated key and no other, even if the revision is also late.
   claim if rows.read(contents) returns sent and result is :rejected(rejection) {
-    batch.names_repeats(rejection.problems, sent)
+    batch.names_repeats(rejection.problems, sent, :strict)
   }
 
   // The changes lead from the baseline's payments to those in the file.
@@ -48,9 +49,11 @@ pub fn judge(number: Int, contents: [u8], baseline: Baseline?) -> Verdict {
       and changes.reconciles(payments_of(baseline), payments)
   }
 
-  // Nobody is paid twice under one key.
+  // Nobody is paid twice under one key, however it's spelled.
   claim if result is :accepted(_) and rows.read(contents) returns sent {
-    every row in sent { sent.count(other => other.key == row.key) == 1 }
+    every row in sent {
+      sent.count(other => keys.shortest(other.key) == keys.shortest(row.key)) == 1
+    }
   }
 
   // The team is told of all the money and all the rows in the file.
