@@ -1,16 +1,22 @@
 // Compares two revisions of a batch, matching their payments by key.
 import ./currency { Currency }
+import ./keys
 import ./payment { Amendment, Change, Payment, Payments }
 import ./totals { Totals }
 
+// A removed payment is under the baseline's spelling of its key, and any other under the new one.
 pub data Diff {
   added: Payments,
   removed: Payments,
   amended: Map<Text, Amendment>,
   unchanged: Payments,
+  respelled: Respellings,
   total: Change<Totals>,
   count: Change<Size>,
 }
+
+// For each key that has gained or lost leading zeros, the baseline's spelling by the new one.
+pub type Respellings = Map<Text, Text>
 
 pub fn Diff.total_change(self) -> Totals { @total.after.minus(@total.before) }
 
@@ -97,6 +103,29 @@ pub proof fn headings_add_up(changes: Diff, before: Payments, after: Payments, c
   claim changes.unchanged_effect().sum_in(currency) == 0
 }
 
+fn respellings(before: Payments, after: Payments) -> Respellings {
+  var new_spellings = Map<Text, Text>()
+  for key, _ in after {
+    if keys.is_number(key) and not before.has(key) { new_spellings[keys.shortest(key)] = key }
+  }
+
+  var found = Respellings()
+  for key, was in before {
+    new_key = new_spellings.get(keys.shortest(key)) else continue
+    if after.has(key) { continue }
+
+    // An old baseline may have both 007 and 07. One that's unchanged wins, or else the first.
+    if found.get(new_key) is some(rival) {
+      now = after[new_key]
+      if (before[rival] != now, rival[..]) < (was != now, key[..]) { continue }
+    }
+
+    found[new_key] = key
+  }
+
+  found
+}
+
 pub fn compare(before: Payments, after: Payments) -> Diff {
   claim result.classifies_all(before, after)
   claim result.reconciles(before, after)
@@ -107,6 +136,7 @@ pub fn compare(before: Payments, after: Payments) -> Diff {
     removed: before,
     amended: Map(),
     unchanged: Map(),
+    respelled: respellings(before, after),
     total: Change { before: payment.total(before), after: payment.total(after) },
     count: Change { before: before.size, after: after.size },
   }
@@ -132,7 +162,7 @@ pub fn compare(before: Payments, after: Payments) -> Diff {
 
     invariant after.size - before.size == diff.added.size - diff.removed.size + _rest.size()
 
-    was = diff.removed.swap_remove(key) else {
+    was = diff.removed.swap_remove(diff.respelled.get(key) else key) else {
       diff.added[key] = now
       continue
     }

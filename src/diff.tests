@@ -42,3 +42,18 @@ test "the largest amounts don't overflow a difference" {
   high = batch([("a", i128(Int.max_value()) * 10, "Ann")])
   expect compare(low, high).amended_effect().sum_in(:unknown) == 184_467_440_737_095_516_150
 }
+
+test "of an old baseline's spellings, a key takes its own, then an unchanged one, then the first" {
+  var rows: List<(Str, Amount, Str)> = [("007", 1, "Ann"), ("07", 2, "Bo"), ("7", 3, "Cy")]
+  rows.swap(0, each(0..3))
+  rows.swap(1, each(1..3))
+  (sent, removed, unchanged) = each(
+    (("7", 2, "Bo"), "007 07", 0),
+    (("07", 2, "Bo"), "007 7", 1),
+    (("0007", 2, "Bo"), "007 7", 1),
+    (("0007", 2, "Di"), "07 7", 0),
+  )
+  diff = compare(batch(rows), batch([sent]))
+  expect diff.added.is_empty() and diff.removed.keys().sorted().join(" ") == removed
+  expect diff.unchanged.size == unchanged and diff.amended.size == 1 - unchanged
+}
