@@ -2,15 +2,18 @@
 // from SPEC.md and NOTES.md, and shares nothing with the code. It has few keys and values, so that
 // revisions overlap.
 
-// These are in the order that a report lists them, which is that of their bytes.
-pub table Key | sent: Str | shown: Str {
-  ten         | "10"      | "10"
-  nine        | "9"       | "9"
-  spaced      | "P 2"     | `"P 2"`
-  short       | " P1"     | "P1"
-  longer      | "P10"     | "P10"
-  lower       | "p1"      | "p1"
-  awkward     | `"Ü,""1"` | `"Ü,\"1"`
+// A report lists keys in the order of the bytes of their `text`, after any zeros that a number has.
+pub table Key | sent: Str | text: Str | shown: Str | is_number: Bool {
+  zero        | "0"       | "0"       | "0"        | true
+  ten         | "10 "     | "10"      | "10"       | true
+  nine        | "9"       | "9"       | "9"        | true
+  lettered    | "9A"      | "9A"      | "9A"       | false
+  zero_first  | "09A"     | "09A"     | "09A"      | false
+  spaced      | "P 2"     | "P 2"     | `"P 2"`    | false
+  short       | " P1"     | "P1"      | "P1"       | false
+  longer      | "P10"     | "P10"     | "P10"      | false
+  lower       | "p1"      | "p1"      | "p1"       | false
+  awkward     | `"Ü,""1"` | `Ü,"1`    | `"Ü,\"1"`  | false
 }
 
 pub table Field | header: Str | shown: Str {
@@ -39,12 +42,15 @@ pub table Code | sent: Str | shown: Str | places: Int {
 
 pub type GoodCode = Code where it != :missing
 pub type Digit = Int where 0 <= it <= 9
+pub type Zeros = Int where 0 <= it <= 2
 
 // How a file writes an amount: as 10.50, as 10.5 or as " +010.5000".
 pub type Spelling = usual | shortest | longest
 
-// A row or a column comes before those with a higher rank. `fils` is for a third decimal.
+// A row or a column comes before those with a higher rank. `fils` is for a third decimal, and
+// `zeros` go before the key if it's a number.
 pub data Slot {
+  zeros: Zeros = 0,
   cents: Int,
   fils: Digit = 0,
   code: GoodCode = :euro,
@@ -53,14 +59,21 @@ pub data Slot {
   rank: u8,
 }
 
+fn Key.zeros_in(self, slot: Slot) -> Text {
+  "0".repeat(if @is_number { slot.zeros } else { 0 })
+}
+
+fn Key.text_in(self, slot: Slot) -> Text { @zeros_in(slot) + @text }
+pub fn Key.shown_in(self, slot: Slot) -> Text { @zeros_in(slot) + @shown }
+
 pub data Layout { ranks: [u8; 6], is_left_out: [Bool; 3], has_currencies: Bool }
 
 // `slots` has the row of each key, if there is one.
-pub data Sheet { slots: [Slot?; 7], layout: Layout }
+pub data Sheet { slots: [Slot?; 10], layout: Layout }
 
 pub fn Sheet.empty() -> Sheet {
   Sheet {
-    slots: [none; 7],
+    slots: [none; 10],
     layout: Layout { ranks: [0; 6], is_left_out: [false; 3], has_currencies: false },
   }
 }
@@ -71,6 +84,7 @@ pub type Edit =
   | set_code(Key, GoodCode)
   | set_value(Key, Field, Value)
   | respell(Key, Spelling, rank: u8)
+  | pad_keys(Zeros)
   | rearrange(Layout)
 
 pub fn Sheet.apply(edit self, change: Edit) {
@@ -83,6 +97,9 @@ pub fn Sheet.apply(edit self, change: Edit) {
     }
     :respell(key, spelling, rank) => if edit @slots[Int(key)] is some(slot) {
       (slot.spelling, slot.rank) = (spelling, rank)
+    }
+    :pad_keys(zeros) => for edit row in @slots {
+      if edit row is some(slot) { slot.zeros = zeros }
     }
     :rearrange(layout) => @layout = layout
   }
@@ -147,7 +164,7 @@ fn Sheet.line(self, key: Str, amount: Str, code: Str, cell: fn(Field) -> Text) -
 
 pub fn Sheet.row(self, key: Key, slot: Slot) -> Text {
   @line(
-    key.sent,
+    key.zeros_in(slot) + key.sent,
     @figure(slot).cell(slot.spelling),
     slot.code.sent,
     field => slot.values[Int(field)].sent,
@@ -176,7 +193,7 @@ fn Sheet.filled_fields(self, slot: Slot) -> List<Field> {
 }
 
 fn Sheet.in_full(self, key: Key, slot: Slot, has_codes: Bool) -> Text {
-  "{key.shown}  {@figure(slot).shown(has_codes)}"
+  "{key.shown_in(slot)}  {@figure(slot).shown(has_codes)}"
     + @filled_fields(slot).map(field => "  {field.shown}={@value(slot, field).shown}").join("")
 }
 
@@ -225,14 +242,15 @@ fn codes_in(figures: [Figure], has_codes: Bool) -> List<Code> {
 }
 
 // `moves` has the payment's old amount, negated, and its new one.
-data Listed { text: Text, moves: List<Figure> }
+data Listed { key: Text, text: Text, moves: List<Figure> }
 
 fn section(title: Str, entries: [Listed], has_codes: Bool) -> Text {
   noun = if entries.size == 1 { "payment" } else { "payments" }
   moves = entries.flat_map(entry => copy entry.moves)
   effects = codes_in(moves, has_codes).map(code => sum_in(moves, code).signed(has_codes))
   brackets: Text = if effects.is_empty() { "" } else { " ({effects.join(", ")})" }
-  "\n{title}: {entries.size} {noun}{brackets}\n" + entries.map(entry => "  {entry.text}\n").join("")
+  "\n{title}: {entries.size} {noun}{brackets}\n"
+    + entries.sorted_by(entry => entry.key[..]).map(entry => "  {entry.text}\n").join("")
 }
 
 fn Sheet.figures(self) -> List<Figure> { @slots.filter_map(slot => @figure(try slot)) }
@@ -257,9 +275,13 @@ pub fn comparison(before: Sheet, after: Sheet) -> Text {
   for key in Key.all {
     match (before.slots[Int(key)], after.slots[Int(key)]) {
       (none, none) => {}
-      (none, some(now)) =>
-        added.push(Listed { text: after.in_full(key, now, has_codes), moves: [after.figure(now)] })
+      (none, some(now)) => added.push(Listed {
+        key: key.text_in(now),
+        text: after.in_full(key, now, has_codes),
+        moves: [after.figure(now)],
+      })
       (some(was), none) => removed.push(Listed {
+        key: key.text_in(was),
         text: before.in_full(key, was, has_codes),
         moves: [before.figure(was).negated()],
       })
@@ -268,11 +290,16 @@ pub fn comparison(before: Sheet, after: Sheet) -> Text {
         moves: List<Figure> = [before.figure(was).negated(), after.figure(now)]
         if changes.is_empty() {
           unchanged.push(Listed {
-            text: "{key.shown}  {after.figure(now).shown(has_codes)}",
+            key: key.text_in(now),
+            text: "{key.shown_in(now)}  {after.figure(now).shown(has_codes)}",
             moves,
           })
         } else {
-          amended.push(Listed { text: "{key.shown}{changes}", moves })
+          amended.push(Listed {
+            key: key.text_in(now),
+            text: "{key.shown_in(now)}{changes}",
+            moves,
+          })
         }
       }
     }

@@ -41,7 +41,7 @@ fn Upload.new(take sheet: Sheet, flaw: Flaw?) -> Upload {
       Upload {
         contents: concat([file, sheet.row(key, again)]),
         sheet,
-        problem: "key {key.shown} is repeated, on lines {lines}",
+        problem: "key {key.shown_in(first)} is repeated, on lines {lines}",
       }
     }
   }
