@@ -27,6 +27,8 @@ pub fn read(contents: [u8], rules: Rules = :strict) -> Payments {
       and (if fails Rejection(rejection) { names_repeats(rejection.problems, sent, rules) })
   }
 
+  claim if succeeds and rules == :strict { payment.has_distinct_keys(result) }
+
   is_cut_off = rules == :strict and contents.last() != '\n'
   by_key(rows.read(contents), rules, is_cut_off)
 }
@@ -174,6 +176,7 @@ fn read_amount(text: Str, places: Places, rules: Rules) -> Amount? {
 fn by_key(sent: [Row], rules: Rules, is_cut_off: Bool) -> Payments {
   claim succeeds == (is_acceptable(sent, rules) and not is_cut_off)
   claim if succeeds { are_payments_of(result, sent) }
+  claim if succeeds and rules == :strict { payment.has_distinct_keys(result) }
   claim if fails Rejection(rejection) { names_repeats(rejection.problems, sent, rules) }
 
   var problems = repeated_keys(sent, rules), payments = Payments()
@@ -194,10 +197,13 @@ fn by_key(sent: [Row], rules: Rules, is_cut_off: Bool) -> Payments {
     }
 
     invariant every key, _ in payments { sent[..done].count(each => each.key == key) > 0 }
+    invariant every key, _ in payments { rows_with(sent[..done], rules.identity(key), rules) > 0 }
+    invariant if problems.is_empty() and rules == :strict { payment.has_distinct_keys(payments) }
 
     if row.key.is_empty() { problems.push(:missing_key(row.line)) }
     currency = Currency.read(row.currency)
     if read_amount(row.amount, currency.places(), rules) is some(amount) {
+      prove if problems.is_empty() { rows_with(sent[..done], rules.identity(row.key), rules) == 0 }
       prove if problems.is_empty() { not payments.has(row.key) }
       payments[row.key] = Payment { money: Money { amount, currency }, details: row.details }
     } else {

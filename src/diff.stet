@@ -69,12 +69,37 @@ spec fn Diff.classifies(self, key: Text, before: Payment?, after: Payment?) -> B
   }
 }
 
-// Every key in either revision is in exactly one class, which is the right one.
-pub spec fn Diff.classifies_all(self, before: Payments, after: Payments) -> Bool {
-  (every key: Text {
-    @classes_with(key) == if before.has(key) or after.has(key) { 1 } else { 0 }
+// Each pair is one key, whose spellings only their own revisions have. No payment is in two pairs.
+spec fn are_respellings(found: Respellings, before: Payments, after: Payments) -> Bool {
+  (every new_key, old_key in found {
+    keys.shortest(new_key) == keys.shortest(old_key)
+      and after.has(new_key)
+      and not before.has(new_key)
+      and before.has(old_key)
+      and not after.has(old_key)
   })
-    and (every key: Text { @classifies(key, before.get(key), after.get(key)) })
+    and every one, old_key in found {
+      every other, other_old_key in found { one == other or old_key != other_old_key }
+    }
+}
+
+spec fn Diff.is_former_spelling(self, key: Text) -> Bool {
+  any _, old_key in @respelled { old_key == key }
+}
+
+// The baseline's payment for a key, as the report spells it.
+pub spec fn Diff.earlier(self, key: Text, before: Payments) -> Payment? {
+  if @is_former_spelling(key) { none } else { before.get(@respelled.get(key) else key) }
+}
+
+// Every payment in either revision is in exactly one class, which is the right one.
+pub spec fn Diff.classifies_all(self, before: Payments, after: Payments) -> Bool {
+  are_respellings(@respelled, before, after)
+    and (every key: Text {
+      @classes_with(key)
+        == if after.has(key) or (before.has(key) and not @is_former_spelling(key)) { 1 } else { 0 }
+    })
+    and (every key: Text { @classifies(key, @earlier(key, before), after.get(key)) })
     and (every _, amendment in @amended { not amendment.is_empty() })
 }
 
@@ -104,13 +129,45 @@ pub proof fn headings_add_up(changes: Diff, before: Payments, after: Payments, c
 }
 
 fn respellings(before: Payments, after: Payments) -> Respellings {
+  claim are_respellings(result, before, after)
+  claim if payment.has_distinct_keys(after) {
+    every key, _ in after {
+      before.has(key) or result.has(key) or not payment.has_any_spelling(before, key)
+    }
+  }
+
   var new_spellings = Map<Text, Text>()
   for key, _ in after {
+    invariant every short, new_key in new_spellings {
+      keys.shortest(new_key) == short and after.has(new_key) and not before.has(new_key)
+    }
+
+    invariant every done, _ in after {
+      _rest.has(done)
+        or before.has(done)
+        or not keys.is_number(done)
+        or new_spellings.has(keys.shortest(done))
+    }
+
     if keys.is_number(key) and not before.has(key) { new_spellings[keys.shortest(key)] = key }
   }
 
   var found = Respellings()
   for key, was in before {
+    invariant every new_key, old_key in found {
+      new_spellings.get(keys.shortest(old_key)) == new_key
+        and before.has(old_key)
+        and not after.has(old_key)
+    }
+
+    invariant every done, _ in before {
+      if not _rest.has(done)
+          and not after.has(done)
+          and new_spellings.get(keys.shortest(done)) is some(new_key) {
+        found.has(new_key)
+      }
+    }
+
     new_key = new_spellings.get(keys.shortest(key)) else continue
     if after.has(key) { continue }
 
@@ -129,6 +186,18 @@ fn respellings(before: Payments, after: Payments) -> Respellings {
 pub fn compare(before: Payments, after: Payments) -> Diff {
   claim result.classifies_all(before, after)
   claim result.reconciles(before, after)
+  claim if payment.has_distinct_keys(after) {
+    every key, _ in after {
+      result.added.has(key) == not payment.has_any_spelling(before, key)
+    }
+  }
+
+  // A payment whose key is still there is only removed if the baseline has that key twice.
+  claim if payment.has_distinct_keys(before) and payment.has_distinct_keys(after) {
+    every key, _ in before {
+      result.removed.has(key) == not payment.has_any_spelling(after, key)
+    }
+  }
 
   // The old payments count as removed until the new revision is found to have them.
   var diff = Diff {
@@ -145,10 +214,20 @@ pub fn compare(before: Payments, after: Payments) -> Diff {
     invariant every other: Text {
       if after.has(other) and not _rest.has(other) {
         diff.classes_with(other) == 1
-          and diff.classifies(other, before.get(other), after.get(other))
+          and diff.classifies(
+            other,
+            before.get(diff.respelled.get(other) else other),
+            after.get(other),
+          )
       } else {
         not (diff.added.has(other) or diff.amended.has(other) or diff.unchanged.has(other))
-          and identical(diff.removed.get(other), before.get(other))
+          and if any new_key, old_key in diff.respelled {
+            old_key == other and not _rest.has(new_key)
+          } {
+            not diff.removed.has(other)
+          } else {
+            identical(diff.removed.get(other), before.get(other))
+          }
       }
     }
 

@@ -1,5 +1,6 @@
 // A payment, and how two versions of one differ.
 import ./currency { Currency }
+import ./keys
 import ./money { Amount }
 import ./totals { Totals }
 
@@ -14,8 +15,19 @@ pub spec fn Money.part_in(self, currency: Currency) -> Int {
 // column that the file doesn't have.
 pub data Payment { money: Money, details: Map<Text, Text> = Map() }
 
-// The payments of one revision, by key.
+// The payments of one revision, by key as it spells them.
 pub type Payments = Map<Text, Payment>
+
+// Only an old baseline can have one key twice, under different spellings.
+pub spec fn has_distinct_keys(payments: Payments) -> Bool {
+  every one, _ in payments {
+    every other, _ in payments { one == other or keys.shortest(one) != keys.shortest(other) }
+  }
+}
+
+pub spec fn has_any_spelling(payments: Payments, key: Text) -> Bool {
+  any other, _ in payments { keys.shortest(other) == keys.shortest(key) }
+}
 
 pub spec fn exact_total(payments: Payments, currency: Currency) -> Int {
   payments.values().sum(payment => payment.money.part_in(currency))

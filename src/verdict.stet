@@ -68,7 +68,7 @@ pub fn judge(number: Int, contents: [u8], baseline: Baseline?) -> Verdict {
     every row in sent {
       changes.added.has(row.key)
         or changes.amended.has(row.key)
-        or (payments_of(baseline).get(row.key) is some(was)
+        or (changes.earlier(row.key, payments_of(baseline)) is some(was)
           and money.parse(row.amount) == was.money.amount
           and Currency.read(row.currency) == was.money.currency
           and was.details == row.details)
@@ -78,11 +78,23 @@ pub fn judge(number: Int, contents: [u8], baseline: Baseline?) -> Verdict {
   // A payment whose currency has changed is always amended, and its currency is listed.
   claim if result is :accepted(changes) and rows.read(contents) returns sent {
     every row in sent {
-      if payments_of(baseline).get(row.key) is some(was)
+      if changes.earlier(row.key, payments_of(baseline)) is some(was)
           and Currency.read(row.currency) != was.money.currency {
         changes.amended.get(row.key) is some(amendment) and amendment.lists_currency()
       }
     }
+  }
+
+  // A row is added exactly when the baseline doesn't have its key, with any number of zeros.
+  claim if result is :accepted(changes) and rows.read(contents) returns sent {
+    every row in sent {
+      changes.added.has(row.key) == not payment.has_any_spelling(payments_of(baseline), row.key)
+    }
+  }
+
+  // Gaining or losing zeros never turns a payment into one removed and one added.
+  claim if result is :accepted(changes) {
+    every key, _ in changes.added { not payment.has_any_spelling(changes.removed, key) }
   }
 
   // A file that stops partway through a line is never accepted.
