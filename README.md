@@ -44,6 +44,8 @@ The report is:
 - **It has to end with a line break,** LF or CR LF, or it's rejected, since it may be cut off. A cut
   exactly between two rows can't be seen: that file is accepted, and the rows after the cut show as
   removed.
+- **Leading zeros don't count in a key made only of the digits 0 to 9,** so 000101 and 101 are one
+  key, but P007 isn't P7. A file that has both 007 and 7 repeats a key, and is rejected.
 - **A batch may mix currencies,** in a column named `currency`. If any row has one, every row needs
   a code of three letters. Each currency then has its own total, as in
   `Total JPY: 150000 -> 140000 (-10000)`, and nothing is converted. Amounts are read and shown with
@@ -95,16 +97,22 @@ out a panic, and they rely on the claims of Stet's own libraries.
 - **Reading.** If a file's rows are read, each CSV record after the header that isn't blank is one
   row, with every cell under its own column. That a valid file is read and an invalid one refused
   is only tested, as are the line numbers and what number an amount's text stands for.
+- **Keys.** Two spellings are one key exactly when they're the same, or one is a key of digits and
+  the other is that key with zeros before it.
 - **The verdict.** A revision is accepted exactly when its rows can be read, each has a key and a
   good amount, each has a currency code or none has a currency, no key is repeated, the file ends
   with a line break and its number isn't below the baseline's. If its rows can be read, a rejection
   names every repeated key and no other. The other reasons given are only tested, and so is which
   codes and amounts are good, such as 12.50 EUR but not 12.500 EUR or 0.5 JPY.
 - **The comparison** leads from the baseline, or from nothing if there's none, to the file, with one
-  payment for each row. Every key in either is in exactly one class, and it's the right one. An
+  payment for each row. Every payment in either is in exactly one class, and it's the right one. An
   amended payment has at least one field listed. Those are exactly the fields that differ, with
   their old and new values. A payment whose currency has changed is always amended, and cells that
   differ in more than their case and the spaces around them are never one currency.
+- **Matching.** Payments are only matched if they have one key. A row is added exactly when the
+  baseline has no spelling of its key, so no key is both removed and added. A payment is removed
+  exactly when the file has no spelling of its key, unless an old baseline has a key twice, as 007
+  and 7. Then the same spelling is matched if there is one, and the choice otherwise is only tested.
 - **The totals** and counts are those of the two revisions. Each currency has its own total, to
   which only its own payments add. The change in it equals the added amounts, minus the removed
   ones, plus the effect of the amended ones, and the figures for the headings add up to it.
@@ -129,7 +137,7 @@ names and their order, or telling when a file is finished or a folder is lost.
 - Drawn CSV files are read back, with quotes, line breaks, blank rows and columns in any order.
 - Drawn files are cut at every byte, and drawn amounts are written in six notations.
 - Reports are compared with a model (src/model.tests), on drawn pairs of revisions, with and
-  without currencies.
+  without currencies and leading zeros.
 - Drawn histories of two batches run through the real main on a simulated machine, with rejected,
   cut-off, late, re-sent and withdrawn revisions, edited copies, restarts, power cuts and full
   disks. Every saved file is compared with a model (src/model_folders.tests). Fixed histories also
