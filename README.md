@@ -91,48 +91,56 @@ take it back:
 The differ can't tell this from a newest folder that's removed by accident, and logs neither.
 
 ## What's proved
-The proofs follow a revision from the bytes of its file to the entry that's saved. They don't rule
-out a panic, and they rely on the claims of Stet's own libraries.
+The proofs cover what the differ works out about a revision, and how it saves that. **The text of
+the reports and the log is only tested,** including that it shows every payment, field and figure
+that was worked out. The proofs don't rule out a panic, and they rely on Stet's own libraries.
 
-- **Reading.** If a file's rows are read, each CSV record after the header that isn't blank is one
-  row, with every cell under its own column. That a valid file is read and an invalid one refused
-  is only tested, as are the line numbers and what number an amount's text stands for.
-- **Keys.** Two spellings are one key exactly when they're the same, or one is a key of digits and
-  the other is that key with zeros before it.
-- **The verdict.** A revision is accepted exactly when its rows can be read, each has a key and a
-  good amount, each has a currency code or none has a currency, no key is repeated, the file ends
-  with a line break and its number isn't below the baseline's. If its rows can be read, a rejection
-  names every repeated key and no other. The other reasons given are only tested, and so is which
-  codes and amounts are good, such as 12.50 EUR but not 12.500 EUR or 0.5 JPY.
-- **The comparison** leads from the baseline, or from nothing if there's none, to the file, with one
-  payment for each row. Every payment in either is in exactly one class, and it's the right one. An
-  amended payment has at least one field listed. Those are exactly the fields that differ, with
-  their old and new values. A payment whose currency has changed is always amended, and cells that
-  differ in more than their case and the spaces around them are never one currency.
-- **Matching.** Payments are only matched if they have one key. A row is added exactly when the
-  baseline has no spelling of its key, so no key is both removed and added. A payment is removed
-  exactly when the file has no spelling of its key, unless an old baseline has a key twice, as 007
-  and 7. Then the same spelling is matched if there is one, and the choice otherwise is only tested.
+- **Reading.** If a file can be read as CSV with the right columns, each row that isn't blank is
+  kept, with every cell under its own column.
+- **Keys.** Two spellings are one key exactly when they're the same, or they're all digits and
+  differ only in their leading zeros.
+- **The verdict.** A file that can be read is accepted exactly when all of these hold. Any other
+  file is rejected.
+  - Each row has a key and a good amount, and no key is repeated.
+  - Each row has a currency code, or no row has a currency.
+  - The file ends with a line break.
+  - Its number isn't below the baseline's.
+- **Repeats.** If a rejected file can be read, every key that it repeats is found, and no other.
+- **The comparison.** Each row is one payment. Every payment in the file or the baseline is in
+  exactly one class, and it's the right one. An amended payment has at least one changed field.
+  Those are exactly the fields that differ, with their old and new values.
+- **Matching.** Payments are only matched if they have the same key, and no key is both added and
+  removed. A payment is added exactly when the baseline lacks its key. It's removed exactly when the
+  file lacks its key, unless an old baseline has that key twice, as 007 and 7. Then the file's row
+  is matched with one, and the other is removed. It takes the same spelling if there is one, and any
+  other choice is only tested.
+- **Currencies.** A payment whose currency has changed is always amended. Different codes are never
+  taken for one currency. That eur and EUR are one is only tested.
 - **The totals** and counts are those of the two revisions. Each currency has its own total, to
   which only its own payments add. The change in it equals the added amounts, minus the removed
-  ones, plus the effect of the amended ones, and the figures for the headings add up to it.
-- **No figure is rounded** to fit its currency's decimals when it's shown. That none is rounded as
-  it's read is only tested, as is putting each figure in the text beside the right code.
-- **The baseline** that a file is judged against is read from the saved copy of the last accepted
-  entry in its batch's folder. Those bytes are only used if they match the entry's checksum, or if
-  it has none. The bytes of an accepted file are read back as the same payments, and a rejected
-  revision is never saved as an accepted entry. Working out a checksum is only tested, as is
-  spelling an entry as a folder's name and reading that back.
-- **Saving.** Unless handling it fails, which is logged and tried again, a file that the watcher
-  hands on gets one new entry, or none if it matches the checksum from when its name was last
-  handled, or the copy if there's no checksum. The entry is renamed into place only after the file's
-  copy, its checksum and the report on its verdict have been saved and synced, and no other code
-  adds one. Nothing but the draft of that entry is ever written over or removed. How the paths are
-  spelled, the retry and surviving a crash are only tested.
+  ones, plus the effect of the amended ones. The figures for the headings add up to that change.
+- **Rounding.** The digits that are worked out to show a figure are exact, even if it has more
+  decimals than its currency. That nothing is rounded as it's read or printed is only tested.
+- **The baseline** is read from the copy in the batch's last accepted folder, and only if that copy
+  matches its checksum or has none. An accepted file is read back as the same payments. A rejected
+  revision is never saved as accepted.
+- **Saving.** Once a file has been noticed and read, it gets one new folder, unless handling it
+  fails. It gets none if it's the same as when its name was last handled. The folder only appears
+  once the copy, the checksum and the report are safely on the disk. The differ adds such a folder
+  in no other way, and never writes over or removes anything but its own unfinished draft.
 
 ## What's only tested
-Besides those gaps, the text of the reports and the log isn't proved, nor is noticing files, their
-names and their order, or telling when a file is finished or a folder is lost.
+Besides the gaps above, these jobs aren't proved:
+
+- Noticing files, reading their names, putting them in order, and telling when a file is finished
+  or a folder is lost.
+- Telling valid CSV from invalid, counting lines, and any reason for a rejection but a repeated key.
+- What number an amount stands for, and which amounts and codes are good, such as 12.50 EUR but not
+  12.500 EUR or 0.5 JPY.
+- Working out a checksum, spelling the names of saved folders and files, and reading those back.
+- Trying again after a failure, and surviving a crash.
+
+The tests include these:
 
 - Drawn CSV files are read back, with quotes, line breaks, blank rows and columns in any order.
 - Drawn files are cut at every byte, and drawn amounts are written in six notations.
