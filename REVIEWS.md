@@ -78,3 +78,73 @@ Neither file names these:
   kills while it worked through 60 revisions.
 
 I didn't try a real full disk, a power cut or a network folder.
+
+## 2027-01-07, second review, at 6a7b39d
+I looked where the review above didn't. Three small bugs, none in the matching of keys or the
+totals. The code hasn't changed since, so its four bugs are still open. `\n` and `H` are as above.
+
+### Bugs, worst first
+**5. Reports that are moved or removed during a comparison come back in part, and block the batch.**
+- Input: rent.r1.csv is H and the million rows `1,1\n` to `1000000,1\n`. Once it's accepted, send
+  the same with `X,1\n` added as rent.r2.csv. 2.7 s later, while it's being compared, run
+  `mv reports reports.old`. Or, at that moment, retire the batch as README.md says, which doesn't
+  ask for a stop: `rm drop/rent.*; rm -r reports/rent`. The gap is a second or more at this size.
+- Right: after the move, the differ exits with 1 (README.md), and r2 is either saved beside r1 or
+  left for the next start. After the removal, the batch stays retired, and a new r1 starts it again.
+- Seen: both times it made the folders again, saved a lone reports/rent/0002-r2-accepted, and logged
+  `accepted`. After the move, r1 was in reports.old and r2 in reports, and only then did it exit.
+  After a restart, or a new r1 for the retired batch, the log had `the batch's reports are out of
+  sequence at number 1`, and the batch got no report.
+
+**6. A blank row with a space in its key or amount rejects the revision.**
+- Input: H and `A,1\n, \n`, as from a tool that puts a space after each comma.
+- Right: accepted with one payment, as H and `A,1\n,\n` is. NOTES.md says that in a key or an amount
+  "a cell of spaces … is an empty one", and it counts a row of empty cells as blank, and skipped.
+- Seen: rejected, with `line 3 has no key` and `line 3 has "" where an amount such as 1250.00
+  belongs`.
+
+**7. Putting some column names in capitals amends every payment that fills the column.**
+- Input: r1 is `key,amount,Straße\nA,1,x\n`, and r2 is `key,amount,STRASSE\nA,1,x\n`.
+- Right: 1 unchanged, since column names "ignore case" (NOTES.md).
+- Seen: 1 amended, with `strasse: "" -> "x"` and `"straße": "x" -> ""`. Turkish `Alıcı` and `ALICI`
+  are kept apart too, though that pair depends on the language. `Empfänger` and `οδος` are fine.
+
+### For the owner to decide
+I saw each of these, and the review above lists none of them.
+- Euros and yen are added into one total, with no warning, if their column isn't named exactly
+  `currency`. 1 EUR and 100 JPY made 101.00 under `Currency Code`. So they did under a `currency`
+  with an invisible character, such as a second byte-order mark at the start of the file.
+- If r2 and then a corrected r02 land while the differ is stopped, r02 is handled first, and the
+  older r2 ends up as the baseline. While it's running, and they land apart, r02 does.
+- After the differ exits because its reports were moved, a restart makes an empty folder of reports
+  with no warning. The next revision shows every payment as added. A service that restarts by itself
+  would do this.
+- A file with a hole in it, as a broken parallel upload leaves, can be accepted. With one block of
+  4,096 zero bytes in 1,000 rows, five of seven such files were, with about 114 payments removed and
+  one amended. Should a zero byte reject a file?
+- Two ditto marks make one quoted cell, which swallows rows. `key,amount,payee\nA,1,Acme\nB,2,"\n`
+  and then `A,3,"\n` is accepted with two payments, so the repeat of A isn't seen. It's valid CSV.
+- A unit that goes back from r2 by sending its unchanged r1 again gets neither a rejection nor a
+  line in the log, and r2 stays the baseline. That's NOTES.md's rule on unchanged bytes.
+- A revision sent with mode 600 gets a copy and a report that everyone can read, under umask 022.
+- A sender that takes a write lease on its file, and doesn't give it up, stops every batch for 45 s.
+- U+FFF9 and the blank Braille cell, U+2800, aren't escaped in a report, though they may show as
+  nothing or as a space.
+
+### What I tried without finding a bug
+- 508 runs of the built program, each with one system call failed or killed by strace: no space,
+  read and sync errors, and no free file handles. After a restart, the saved files were the same as
+  in a clean run every time.
+- 1,500 random files against a model of a rejection's problems and line numbers, with quoted line
+  breaks, CR LF and blank rows.
+- 1,271 batch names, with every allowed byte at the start, middle and end. File times before 1970
+  and far in the future. Odd paths for the folders, and the extremes of `--settle`. A REPORTS that
+  ends in `/.` is refused at the start, as is a batch's folder that links elsewhere when it's used.
+- Unreadable subfolders, and a drop folder that becomes unreadable. Subfolders, `chmod` and `ln`
+  during another owner's paused upload. 12,000 opens of a file as it was being checked.
+- Leaks of memory or handles, over 8,000 batches and 120 rounds of files too large for memory. A log
+  that's full or isn't being read, and a limit on the size of files.
+- Awkward large files, each under 2 s: 3 million problems, 16,384 columns, half a million cells with
+  line breaks, and an amount of 20 million digits.
+
+The disk errors were injected. I didn't try a real power cut, a network folder or a second account.
