@@ -391,6 +391,40 @@ test "an edited baseline holds up its batch until the right bytes are back" with
   })
 }
 
+test "a report's folder that's renamed holds up its batch until it has its name back"
+    with scenarios {
+  (is_stopped_for_rename, marked) = each((false, "0002-r2-accepted paid"), (true, "PAID"))
+  (first, second) = ("key,iban,amount\nP1,DE11,100\n", "key,iban,amount\nP1,GB99,100\n")
+  with_drop_folder(() => {
+    var differ = start_differ()
+    write_file("drop/rent.r1.csv", first)
+    write_file("drop/rent.r2.csv", second)
+    wait(3s)
+    write_file("out/rent/notes.txt", "")
+    on_machine(() => io.make_folders("out/rent/letters"))
+    if is_stopped_for_rename { stop(differ, :terminated) }
+    on_machine(() => io.rename("out/rent/0002-r2-accepted", "out/rent/{marked}"))
+    write_file("drop/rent.r3.csv", first)
+    if is_stopped_for_rename { differ = start_differ() }
+    send("tax.r1.csv", "A,1\n")
+    wait(150s)
+    expect saved_reports()
+      == ["out/rent/0001-r1-accepted/report.txt", "out/rent/{marked}/report.txt"]
+    expect total_in("tax/0001-r1-accepted") == "Total: 0.00 -> 1.00 (+1.00)"
+    errors =
+      differ.stderr().lines().filter(line => line.starts_with("error")).map(line => copy line)
+    expect errors.size == 3
+    expect errors.all(line => line.contains("batch rent") and line.contains(marked))
+
+    on_machine(() => io.rename("out/rent/{marked}", "out/rent/0002-r2-accepted"))
+    wait(1m)
+    expect saved_reports() == [1, 2, 3].map(n => "out/rent/000{n}-r{n}-accepted/report.txt")
+    report = read_file("out/rent/0003-r3-accepted/report.txt") else ""
+    expect report.contains("Compared with: revision 2 (0002-r2-accepted)\n")
+    expect report.contains(`iban: "GB99" -> "DE11"`)
+  })
+}
+
 test "an r22 that was sent in mistake for r2 is taken back by the steps in README.md"
     with scenarios {
   with_drop_folder(() => {
