@@ -36,6 +36,25 @@ pub fn Archive.history(self, batch: Str) -> History {
       }
   }
 
+  // No saved revision is overlooked: whatever else is there was found to have no copy in it, or not
+  // to be a folder.
+  claim if succeeds {
+    io.list_names failed _ or any io.list_names returned names {
+      every name in names {
+        Entry.parse(name) is not none
+          or (any io.Folder.list_names(_, listed) returned inside {
+            listed == name and not inside.has("revision.csv")
+          })
+          or any io.Folder.list_names(_, listed) failed io.Error {
+            reason: :not_folder | :link,
+            ..,
+          } {
+            listed == name
+          }
+      }
+    }
+  }
+
   names = io.list_names(@batch_folder(batch)) catch io.Error { reason: :missing, .. } { [] }
   History.from_names(names)
 }

@@ -17,7 +17,7 @@ claim every name: FileName, position: Size, outcome: Outcome {
   Entry { position, revision: name.revision, outcome }.folder_name().size <= 255
 }
 
-fn Entry.parse(name: Str) -> Entry? {
+pub fn Entry.parse(name: Str) -> Entry? {
   [position, label, outcome] = name.split('-').list() else return none
   entry = Entry {
     position: try Size.of(try position.parse_digits(10)),

@@ -8,7 +8,7 @@ import server/scenarios {
   set_disk_fault, start_command, wait, write_file,
 }
 import ./model { Edit, Key, Sheet, Slot }
-import ./model_folders { Batch, Damage, Flaw, Folders, Revision }
+import ./model_folders { Batch, Damage, Flaw, Folders, Mark, Revision }
 
 fn with_drop_folder(scene: fn()) {
   scenarios.run(main, autostart: false, files: [("drop/.keep", "")], scene)
@@ -469,9 +469,18 @@ type Stop = terminated | killed | power_cut
 type Upset = down(Stop) | stopped_before_settling(Stop) | disk_full
 
 data CopyEdit { batch: Batch, back: u8, damage: Damage }
+data Rename { batch: Batch, back: u8, mark: Mark }
 
-// A copy is edited before the round's files land, and any are restored after them.
-data Round { copy_edit: CopyEdit?, actions: Actions, upset: Upset?, restores_copies: Bool }
+// A copy is edited and a folder is renamed before the round's files land, and any are restored
+// after them.
+data Round {
+  copy_edit: CopyEdit?,
+  rename: Rename?,
+  actions: Actions,
+  upset: Upset?,
+  restores: Bool,
+}
+
 type Rounds = List<Round> where it.size <= 8
 
 fn path_of(batch: Batch, revision: Revision) -> Text { "drop/{batch}.{revision.label}.csv" }
@@ -507,11 +516,16 @@ fn stop(differ: HostProcess, how: Stop) {
 fn expect_saved(expected: Folders) {
   saved = main_host().edit_disk(disk => copy disk.files)
   expect saved.keys().filter(path => path.starts_with("out/")).sorted()
-    == expected.saved.keys().sorted()
+    == expected.saved.keys().map(path => expected.place_of(path)).sorted()
   for path, original in expected.saved {
     contents = expected.edited.get(path) else original
-    expect saved[path].utf8_lossy() == contents.utf8_lossy() and saved[path] == contents
+    found = saved[expected.place_of(path)]
+    expect found.utf8_lossy() == contents.utf8_lossy() and found == contents
   }
+}
+
+fn rename(from: Str, to: Str) {
+  on_machine(() => io.Folder.open_to_edit(".").rename(from, to))
 }
 
 test "in any history, each report is against the last accepted revision" (
@@ -524,7 +538,12 @@ test "in any history, each report is against the last accepted revision" (
       if round.upset is some(:down(how)) { stop(differ, how) }
       if round.copy_edit is some(change) {
         expected.edit_copy(change.batch, change.back, change.damage)
-        for path, contents in expected.edited { write_file(path, contents) }
+        for path, contents in expected.edited { write_file(expected.place_of(path), contents) }
+      }
+
+      if round.rename is some(change)
+          and expected.rename(change.batch, change.back, change.mark) is some((from, to)) {
+        rename(from, to)
       }
 
       for action in round.actions { act(edit expected, action) }
@@ -546,9 +565,10 @@ test "in any history, each report is against the last accepted revision" (
       wait(5s)
       expected.catch_up()
       expect_saved(expected)
-      if round.restores_copies {
+      if round.restores {
+        for folder, renamed in expected.renamed { rename(renamed, folder) }
         for path, _ in expected.edited { write_file(path, expected.saved[path]) }
-        expected.restore_copies()
+        expected.restore()
         wait(65s)
         expected.catch_up()
         expect_saved(expected)

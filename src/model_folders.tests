@@ -57,12 +57,13 @@ data BatchState {
   reports: Int = 0,
 }
 
-// `saved` has every file that the differ should have saved, by its path, and `edited` has the
-// copies that someone has changed since.
+// `saved` has every file that the differ should have saved, by its path. `edited` has the copies
+// that someone has changed since, and `renamed` the path that someone has given a folder.
 pub type Folders {
   batches: [BatchState; 2],
   pub readonly saved: Map<Text, List<u8>> = Map(),
   pub readonly edited: Map<Text, List<u8>> = Map(),
+  pub readonly renamed: Map<Text, Text> = Map(),
 }
 
 // Each unit starts from this sheet.
@@ -94,11 +95,14 @@ pub fn Folders.withdraw(edit self, batch: Batch, revision: Revision) {
 
 pub type Damage = emptied | saved_with_crlf | blank_row_added | byte_changed(at: u16, to: u8)
 
-// Edits one of the batch's saved copies, counting back from the newest.
-pub fn Folders.edit_copy(edit self, batch: Batch, back: u8, damage: Damage) {
+// Picks one of the batch's saved copies, counting back from the newest.
+fn Folders.pick_copy(self, batch: Batch, back: u8) -> Text? {
   copies = @saved.keys().filter(path => path.starts_with("out/{batch}/") and path.ends_with(".csv"))
-  if copies.is_empty() { return }
-  path = copies[copies.size - 1 - Int(back) % copies.size]
+  if copies.is_empty() { none } else { copies[copies.size - 1 - Int(back) % copies.size] }
+}
+
+pub fn Folders.edit_copy(edit self, batch: Batch, back: u8, damage: Damage) {
+  path = @pick_copy(batch, back) else return
   var contents = @saved[path]
   match damage {
     :emptied => contents.clear()
@@ -110,12 +114,41 @@ pub fn Folders.edit_copy(edit self, batch: Batch, back: u8, damage: Damage) {
   if contents != @saved[path] { @edited[path] = contents }
 }
 
-pub fn Folders.restore_copies(edit self) { @edited.clear() }
+pub type Mark = suffixed | prefixed | hidden | shouted | unpadded | numbered
+
+// Returns the folder's path, and the one that it's renamed to.
+pub fn Folders.rename(edit self, batch: Batch, back: u8, mark: Mark) -> (Text, Text)? {
+  folder: Text = (try @pick_copy(batch, back)).trim_suffix("/revision.csv")
+  if @renamed.has(folder) { return none }
+  name = folder.trim_prefix("out/{batch}/")
+  @renamed[folder] = "out/{batch}/" + match mark {
+    :suffixed => "{name} paid"
+    :prefixed => "überwiesen-{name}"
+    :hidden => ".{name}"
+    :shouted => name.upper_ascii()
+    :unpadded => name.trim_prefix("0")
+    :numbered => name.first_bytes(4)
+  }
+
+  (folder, @renamed[folder])
+}
+
+// Where a file that was saved at this path is now.
+pub fn Folders.place_of(self, path: Str) -> Text {
+  (folder, file) = path.cut_last('/')
+  "{@renamed.get(folder) else folder}/{file else ""}"
+}
+
+pub fn Folders.restore(edit self) {
+  @edited.clear()
+  @renamed.clear()
+}
 
 // Reports on each dropped file that has changed since it was last handled, unless its batch's
-// baseline has been edited.
+// baseline has been edited or one of its folders has been renamed.
 pub fn Folders.catch_up(edit self) {
   for batch in Batch.all {
+    if @renamed.any((folder, _) => folder.starts_with("out/{batch}/")) { continue }
     edit state = @batches[Int(batch)]
     if state.baseline is some(last) and @edited.has("out/{batch}/{last.folder}/revision.csv") {
       continue
