@@ -29,6 +29,8 @@
     one added.
 11. Two keys that differ in anything else, apart from the spaces around them, are never taken for
     one.
+12. Renaming a report's folder never silently changes the baseline, apart from the limits in
+    README.md.
 
 ## Other rules
 - A revision is a CSV file with `key` and `amount` columns, named `BATCH.rN.csv`.
@@ -96,9 +98,11 @@
   when it's complete.
 - A file that's left open gets a warning each minute, and later revisions go ahead without it.
 - If a report can't be saved, a revision doesn't fit in memory, a batch's baseline is unreadable or
-  doesn't match its checksum, or its folders are out of sequence, that's logged and tried again each
-  minute. The batch's later revisions wait until that works or the file is removed, and other
-  batches go on.
+  doesn't match its checksum, or its folders are misnamed or out of sequence, that's logged and
+  tried again each minute. The batch's later revisions wait until that works or the file is removed,
+  and other batches go on.
+- The log names one misnamed folder at a time. A folder in a batch's reports that the differ can't
+  look into holds the batch too, since it may be one. A link there isn't a folder.
 - A baseline is checked when a revision is to be compared with it, and when its own file is seen
   again in the drop folder, as at a restart.
 - Neither folder may be inside the other, and only one differ may use a folder of reports.

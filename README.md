@@ -63,6 +63,17 @@ The report is:
 - **Two kinds of edit aren't caught.** One is a folder that's deliberately forged, checksum and all.
   The other is in a folder with no checksum, because an earlier version of the differ wrote it or
   someone removed that file. Such a baseline is taken as it stands, with the amounts it had then.
+- **Don't rename a report's folder,** or copy it beside the others. If a folder directly in a
+  batch's reports has a revision.csv, and a name that the differ doesn't give, the batch gets no
+  more reports. The log names the batch and the folder each minute while a revision waits. Give the
+  folder its name back, or move the copy away, and the waiting revisions go ahead within a minute.
+  Other files and folders there are ignored, so mark a report as paid by adding a file.
+- **Some renames aren't caught,** and can change the baseline with no warning:
+  - A folder gets another name that the differ could give, as from 0002-r2-accepted to
+    0002-r2-rejected.
+  - The newest folder is moved elsewhere, even into a subfolder, or is renamed and loses its
+    revision.csv. That's the same as taking its revision back.
+  - The batch's own folder is renamed, as from rent to `rent paid`. The batch then starts afresh.
 - **The log,** on standard error, gives each revision's batch, verdict and reason.
 - **It can be stopped at any time,** and catches up when it's started again. It exits with 1 if it
   can't start or can no longer watch the drop folder, or within a minute if either folder is
@@ -83,7 +94,8 @@ take it back:
 2. In the drop folder, rename rent.r22.csv to rent.r2.csv, or remove it. If it stays, it's accepted
    again.
 3. In reports/rent, remove its folder, such as 0002-r22-accepted, and every folder with a higher
-   number at the front. Leave no gap, and rename none. To keep their reports, move them elsewhere.
+   number at the front. Leave no gap, and rename none. To keep their reports, move them out of
+   reports/rent, or into a subfolder there.
 4. Start the differ. The last accepted folder that's left is the baseline. Each file in the drop
    folder whose report was removed is handled again, in the order of their numbers. So if r3 is
    there, have r2 there too before you start, or r2 will be late.
@@ -124,6 +136,9 @@ that was worked out. The proofs don't rule out a panic, and they rely on Stet's 
 - **The baseline** is read from the copy in the batch's last accepted folder, and only if that copy
   matches its checksum or has none. An accepted file is read back as the same payments. A rejected
   revision is never saved as accepted.
+- **Renamed folders.** A revision is only judged if each name in its batch's reports is one that the
+  differ gives, isn't a folder, or was found to have no revision.csv. That the batch goes on once
+  that's so is only tested.
 - **Saving.** Once a file has been noticed and read, it gets one new folder, unless handling it
   fails. It gets none if it's the same as when its name was last handled. The folder only appears
   once the copy, the checksum and the report are safely on the disk. The differ adds such a folder
@@ -147,9 +162,9 @@ The tests include these:
 - Reports are compared with a model (src/model.tests), on drawn pairs of revisions, with and
   without currencies and leading zeros.
 - Drawn histories of two batches run through the real main on a simulated machine, with rejected,
-  cut-off, late, re-sent and withdrawn revisions, edited copies, restarts, power cuts and full
-  disks. Every saved file is compared with a model (src/model_folders.tests). Fixed histories also
-  fail partway through saving.
+  cut-off, late, re-sent and withdrawn revisions, edited copies, renamed folders, restarts, power
+  cuts and full disks. Every saved file is compared with a model (src/model_folders.tests). Fixed
+  histories also fail partway through saving.
 - An upload begins at each step of reading a file, and either folder is lost in five ways.
 - The scripts in test/ run the built program on real files, on a batch with every possible code, and
   on files too large for its memory.

@@ -25,6 +25,15 @@ fn checksum_in(folder: Path) -> Path { "{folder}/revision.sha256" }
 // This is the form that `sha256sum -c` reads.
 fn checksum_of(contents: [u8]) -> Text { "{codec.hex(sha256.sha256(contents))}  revision.csv\n" }
 
+// The folder may be an entry that was renamed, so the baseline isn't known.
+pub data Misnamed { batch: Text, folder: Text }
+
+Misnamed is Shown {
+  fn text(self) -> LogLine {
+    "batch {@batch} is held: its folder {@folder} has a revision.csv, but not a report's name"
+  }
+}
+
 pub fn Archive.history(self, batch: Str) -> History {
   claim before io.list_names(folder) { folder == @batch_folder(batch) }
 
@@ -36,27 +45,41 @@ pub fn Archive.history(self, batch: Str) -> History {
       }
   }
 
-  // No saved revision is overlooked: whatever else is there was found to have no copy in it, or not
-  // to be a folder.
+  // No saved revision is overlooked: whatever else is there was found to hold no copy.
   claim if succeeds {
     io.list_names failed _ or any io.list_names returned names {
       every name in names {
-        Entry.parse(name) is not none
-          or (any io.Folder.list_names(_, listed) returned inside {
-            listed == name and not inside.has("revision.csv")
-          })
-          or any io.Folder.list_names(_, listed) failed io.Error {
-            reason: :not_folder | :link,
-            ..,
-          } {
-            listed == name
-          }
+        Entry.parse(name) is not none or Archive.holds_copy(batch: batch, name: name) returned false
       }
     }
   }
 
   names = io.list_names(@batch_folder(batch)) catch io.Error { reason: :missing, .. } { [] }
+  for done, name in names {
+    invariant every each in names[..done] {
+      Entry.parse(each) is not none or Archive.holds_copy(batch: batch, name: each) returned false
+    }
+
+    if Entry.parse(name) is none and @holds_copy(batch, name) {
+      fail Misnamed { batch, folder: name }
+    }
+  }
+
   History.from_names(names)
+}
+
+// This fails if the name has gone since it was listed, as its folder may have been renamed again.
+fn Archive.holds_copy(self, batch: Str, name: Str) -> Bool {
+  claim before io.Folder.open_to_read(folder) { folder == @batch_folder(batch) }
+  claim before io.Folder.list_names(_, listed) { listed == name }
+  claim if succeeds {
+    (io.Folder.list_names failed io.Error { reason: :not_folder | :link, .. } and not result)
+      or any io.Folder.list_names returned inside { result == inside.has("revision.csv") }
+  }
+
+  folder = io.Folder.open_to_read(@batch_folder(batch))
+  inside = folder.list_names(name) catch io.Error { reason: :not_folder | :link, .. } { [] }
+  inside.has("revision.csv")
 }
 
 // Someone may have edited the copy, so ask `is_original` before relying on it.

@@ -42,6 +42,7 @@ pub type History { pub readonly entries: List<Entry> }
   claim every index, entry in @entries { entry.position == index + 1 }
 
 // Other names are skipped, so that people can keep their own files beside the reports.
+// Archive.history checks that none of them is a renamed entry.
 pub fn History.from_names(names: [Text]) -> History {
   // No recorded revision is overlooked or made up.
   claim if succeeds {

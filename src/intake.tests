@@ -81,6 +81,42 @@ test "a history that can't be listed isn't taken for an empty one" {
   expect entries() == "0001-r1-accepted"
 }
 
+test "a misnamed folder is named, whether it's an older one, a rejected one or only a copy" {
+  send("rent.r1.csv", "A,1\n")
+  send("rent.r2.csv", "A,x\n")
+  match each("0001-r1-accepted", "0002-r2-rejected", "copy") {
+    "copy" => plant_old_entry("kept", "key,amount\nA,1\n")
+    folder => io.rename("out/rent/{folder}", "out/rent/kept")
+  }
+
+  expect send("rent.r3.csv", "A,3\n") fails archive.Misnamed { batch: "rent", folder: "kept" }
+}
+
+test "other files, folders and links beside the reports are ignored" {
+  send("rent.r1.csv", "A,1\n")
+  io.make_folders("out/rent/taken back/0002-r22-accepted")
+  for file in [
+    "revision.csv",
+    "taken back/report.txt",
+    "taken back/0002-r22-accepted/revision.csv",
+  ] {
+    io.Folder.open_to_edit("out/rent").save(file, "key,amount\n")
+  }
+
+  file_details.make_pipe("out/rent/pipe", 0o600)
+  file_details.make_symlink("0001-r1-accepted", "out/rent/latest")
+  file_details.make_symlink("/nowhere", "out/rent/broken")
+  send("rent.r2.csv", "A,3\n")
+  expect report_in("0002-r2-accepted").contains("Total: 1.00 -> 3.00 (+2.00)")
+}
+
+test "a folder that can't be looked into isn't taken for one with no copy" {
+  send("rent.r1.csv", "A,1\n")
+  io.rename("out/rent/0001-r1-accepted", "out/rent/PAID")
+  file_details.chmod("out/rent/PAID", 0)
+  expect send("rent.r2.csv", "A,2\n") fails io.Error { reason: :denied, .. }
+}
+
 fn problems_in(folder: Str) -> List<Text> {
   report_in(folder).lines()[4..].map(line => line.trim())
 }

@@ -425,6 +425,20 @@ test "a report's folder that's renamed holds up its batch until it has its name 
   })
 }
 
+test "whenever a folder gets its name back, the next revision is compared with it" with scenarios {
+  with_drop_folder(() => {
+    _ = start_differ()
+    send("rent.r1.csv", "A,1\n")
+    wait(3s)
+    rename("out/rent/0001-r1-accepted", "out/rent/PAID")
+    send("rent.r2.csv", "A,3\n")
+    wait(1s)
+    at_operation(each(1..=25), () => rename("out/rent/PAID", "out/rent/0001-r1-accepted"))
+    wait(65s)
+    expect total_in("rent/0002-r2-accepted") == "Total: 1.00 -> 3.00 (+2.00)"
+  })
+}
+
 test "an r22 that was sent in mistake for r2 is taken back by the steps in README.md"
     with scenarios {
   with_drop_folder(() => {
