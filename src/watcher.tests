@@ -108,3 +108,83 @@ test "a file that's gone before its turn gets no report, and later ones go ahead
     expect Log.lines.size == 2 and Log.lines[1].contains(`report="0001-r2-accepted"`)
   })
 }
+
+// The rest of this file is about a differ that's neither root nor the files' owner, so Linux won't
+// tell it whether a file is open.
+fn as_unit<R>(work: fn() -> R fails io.Error) -> R {
+  Fs.user = 2000
+  done = work() catch e { panic("the unit failed: {e}") }
+  Fs.user = 1000
+  done
+}
+
+fn in_drop(file: Str) -> Path {
+  drop: Path = "drop"
+  drop.inside(file) else panic("the test's name is valid")
+}
+
+// Writes the start of a file, and leaves it open.
+fn begin(file: Str, rows: Str) -> io.File {
+  as_unit(() => {
+    upload = io.open_to_write(in_drop(file), durable: false)
+    if upload.size() > 0 { upload.resize(0) }
+    upload.add("key,amount\n{rows}")
+    upload
+  })
+}
+
+// Dropping the file closes it.
+fn finish(take upload: io.File, rows: Str = "") {
+  if not rows.is_empty() { as_unit(() => upload.add(rows)) }
+}
+
+fn rename(from: Str, to: Str) { as_unit(() => io.rename(in_drop(from), in_drop(to))) }
+
+// Does what `touch` does.
+fn touch(file: Str) {
+  as_unit(() => {
+    opened = io.open_to_write(in_drop(file), durable: false)
+    now = system.FileTime.of(Clock.now())
+    file_details.set_metadata(opened, modified: now, accessed: now)
+    opened.close()
+  })
+}
+
+fn verdicts_after(time: Duration) -> List<Text> {
+  _ = tasks.sleep(time)
+  Log.lines.filter_map(line => copy try line.cut_text(" report=").1)
+}
+
+const waiting = `warn: waiting for the sender to close the file file="rent.r2.csv"`
+
+// Runs the scene once revision 1 has been accepted.
+fn after_first_revision(scene: concurrent fn()) {
+  while_watching(() => {
+    finish(begin("rent.r1.csv", "A,1\nB,2\n"))
+    expect accepted_after(3s) == 1
+    scene()
+  })
+}
+
+const unchanged =
+  `"0002-r2-accepted" reason="0 added, 0 removed, 0 amended, 2 unchanged, total 0.00"`
+
+test "an upload that's renamed or touched while it's open gets one report, after its close" {
+  is_renamed = each(true, false)
+  after_first_revision(() => {
+    upload = begin(if is_renamed { ".up" } else { "rent.r2.csv" }, "A,1\n")
+    if is_renamed { rename(".up", "rent.r2.csv") } else { touch("rent.r2.csv") }
+    expect accepted_after(4s) == 1
+    expect Log.lines.last() == waiting
+    finish(upload, "B,2\n")
+    expect verdicts_after(3s)[1..] == [unchanged]
+  })
+}
+
+test "a file that's closed before it's renamed is handled after the settle time" {
+  after_first_revision(() => {
+    finish(begin(".up", "A,1\nB,2\n"))
+    rename(".up", "rent.r2.csv")
+    expect verdicts_after(2100ms)[1..] == [unchanged]
+  })
+}
