@@ -140,11 +140,17 @@ fn finish(take upload: io.File, rows: Str = "") {
 
 fn rename(from: Str, to: Str) { as_unit(() => io.rename(in_drop(from), in_drop(to))) }
 
+// The time that the disk would give a file now.
+fn disk_time() -> system.FileTime {
+  io.save("clock", "", durable: false)
+  (io.stat("clock") else panic("it was just saved")).modified
+}
+
 // Does what `touch` does.
 fn touch(file: Str) {
   as_unit(() => {
     opened = io.open_to_write(in_drop(file), durable: false)
-    now = system.FileTime.of(Clock.now())
+    now = disk_time()
     file_details.set_metadata(opened, modified: now, accessed: now)
     opened.close()
   })
@@ -186,5 +192,67 @@ test "a file that's closed before it's renamed is handled after the settle time"
     finish(begin(".up", "A,1\nB,2\n"))
     rename(".up", "rent.r2.csv")
     expect verdicts_after(2100ms)[1..] == [unchanged]
+  })
+}
+
+table Name | file: Str {
+  final    | "rent.r2.csv"
+  hidden   | ".up"
+  stray    | "up.tmp"
+  below    | ".incoming/up"
+  mistaken | "tax.r1.csv"
+}
+
+// What may happen to a file while it's open. The differ only gets to look during a pause.
+type Step = write | rename(Name) | touch | chmod | short_pause | long_pause
+type Steps = List<Step> where it.size <= 8
+
+// What a sender does between its last write and its close. `cp -p` keeps the date.
+type Ending = nothing | sets_mode | keeps_date
+
+fn day_before() -> system.FileTime { system.FileTime.of(Clock.now() - 24h) }
+
+// Files get a later time from now on, though the differ doesn't get a turn.
+fn tick() { Fs.time += 1000 }
+
+test "whatever happens to an open upload, it's judged once, and whole" (
+  first_name: Name,
+  steps: Steps,
+  ending: Ending,
+) {
+  io.make_folders("drop/.incoming")
+  after_first_revision(() => {
+    var name = first_name, rows = "A,1\n"
+    upload = begin(name.file, rows)
+    for index, step in steps {
+      tick()
+      match step {
+        :write => {
+          as_unit(() => upload.add("P{index},1\n"))
+          rows.add("P{index},1\n")
+        }
+        :rename(to) => rename(replace(edit name, to).file, to.file)
+        :touch => touch(name.file)
+        :chmod => as_unit(() => file_details.set_metadata(upload, mode: 0o664))
+        :short_pause => expect accepted_after(10ms) == 1
+        :long_pause => expect accepted_after(3s) == 1
+      }
+    }
+
+    tick()
+    as_unit(() => {
+      upload.add("B,2\n")
+      match ending {
+        :nothing => {}
+        :sets_mode => file_details.set_metadata(upload, mode: 0o644)
+        :keeps_date =>
+          file_details.set_metadata(upload, modified: day_before(), accessed: day_before())
+      }
+    })
+
+    finish(upload)
+    rename(name.file, "rent.r2.csv")
+    expect verdicts_after(2100ms).size == 2
+    expect Fs.files["out/rent/0002-r2-accepted/revision.csv"] == "key,amount\n{rows}B,2\n".bytes
   })
 }
