@@ -92,10 +92,10 @@
 - An empty or unreadable file, a link, a pipe, a subfolder and a file with another kind of name get
   a warning in the log and no report, and so does whatever lands in a subfolder. A name in the drop
   folder that starts with a dot gets neither.
-- Units needn't rename files into place. But Linux only tells root and a file's owner whether it's
-  open. So another user's upload that began before the differ started, or before Linux last dropped
-  change events, may be judged in part if it pauses for the settle time. It gets another report
-  when it's complete.
+- Units needn't rename files into place. README.md says when a file counts as open. An upload that's
+  judged in part gets another report when it's complete.
+- A file's date counts as set on purpose if it's before the file was created, or over two seconds
+  from the file's last change of any kind.
 - A file that's left open gets a warning each minute, and later revisions go ahead without it.
 - If a report can't be saved, a revision doesn't fit in memory, a batch's baseline is unreadable or
   doesn't match its checksum, or its folders are misnamed or out of sequence, that's logged and

@@ -86,6 +86,33 @@ or Linux may kill the differ first.
 
 NOTES.md has the finer rules and limits.
 
+## When a file is finished
+Linux tells root and a file's owner whether the file is open, if it's on a local disk. Otherwise, as
+when each unit has its own account, the differ only hears of writes and closes, and not who made
+them. It then uses one rule: **a file counts as open from a write until the next close, even if it's
+renamed meanwhile.** The close that `touch` makes doesn't count. While a file counts as open, the
+log says `waiting for the sender to close the file` each minute, and later revisions go ahead.
+
+**A finished file may wait wrongly** if its sender set its date or its mode just before closing it,
+and left its times as `touch` would. `cp -p` can do that when it writes over a file, from a source
+that's under two seconds old. So can any such sender on a disk that doesn't record when files were
+created.
+
+**To release it,** first make sure that it's complete. Then open and close it without writing, as
+`: >> drop/rent.r2.csv` does, or move it out of the drop folder and back. Restarting the differ
+releases every file. If a later revision was accepted meanwhile, this one is rejected as late,
+unless you first take that one back.
+
+**Part of an upload may still be judged,** if it pauses for the settle time at the end of a row:
+- It began before the differ was watching its folder, or before Linux last dropped change events.
+- While open, it was moved in from outside the drop folder, or was linked or swapped into place.
+- Another program opened it for writing and closed it, as `touch -m`, `touch -a` and `touch -d` do.
+  Even a plain `touch` is missed within a few milliseconds of the file's creation, or if the file
+  is renamed or gets a new mode over two seconds later, while the differ has been busy.
+
+A unit avoids all of these by closing a file under a name that starts with a dot, and only then
+renaming it.
+
 ## Taking back a revision
 If rent.r22.csv was sent in mistake for r2 and accepted, r2 to r21 would be rejected as late. To
 take it back:
@@ -166,8 +193,9 @@ The tests include these:
   cuts and full disks. Every saved file is compared with a model (src/model_folders.tests). Fixed
   histories also fail partway through saving.
 - An upload begins at each step of reading a file, and either folder is lost in five ways.
-- The scripts in test/ run the built program on real files, on a batch with every possible code, and
-  on files too large for its memory.
+- Another user's drawn uploads are renamed, touched and paused while they're open.
+- The scripts in test/ run the built program on real files, on a batch with every possible code, on
+  files too large for its memory and, if they're run as root, on another user's uploads.
 
 At run time it checks that a batch's folders have no gap, and that the baseline's copy matches its
 checksum and is a valid batch.

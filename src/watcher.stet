@@ -10,6 +10,7 @@ import ./archive { Archive }
 import ./arrivals { Arrivals, State }
 import ./intake
 import ./revision { FileName }
+import ./uploads { Uploads }
 
 // Long enough to collect the changes that are already queued. A limit of zero wouldn't look.
 const glance = 1ms
@@ -26,8 +27,8 @@ type Watcher {
   next_folder_check: MonotonicTime,
   watch: TreeWatch,
   arrivals: Arrivals,
+  uploads: Uploads,
   seen: Map<FileName, io.Stat> = Map(),  // each file as it was when its wait began
-  unclosed: Set<FileName> = Set(),       // written to, with no close reported since
   last_stray: (Text, MonotonicTime)? = none,
 }
 
@@ -41,6 +42,7 @@ pub fn run(drop: Path, reports: Archive, settle: Duration) {
     next_folder_check: Clock.monotonic() + folder_check_interval,
     watch: file_watch.watch_tree(drop, []),
     arrivals: Arrivals.new(settle),
+    uploads: Uploads.new(drop),
   }
 
   watcher.note_every_file()
@@ -75,6 +77,7 @@ fn Watcher.check_folders_if_due(edit self) {
 
 fn Watcher.wait_for_changes(edit self, limit: Duration) {
   changes = tasks.limit_waits(limit, () => @watch.next()) else return
+  @uploads.note(changes)
   for change in changes { @note_change(change) }
 }
 
@@ -88,12 +91,6 @@ fn Watcher.note_change(edit self, change: unix.Change) {
   name = FileName.parse(file) else {
     if change.kind is :created | :closed_after_write | :moved_here { @note_stray(file, now) }
     return
-  }
-
-  if change.kind is :written {
-    @unclosed.add(name)
-  } else if change.kind is not :metadata_changed {
-    @unclosed.swap_remove(name)
   }
 
   match change.kind {
@@ -118,8 +115,6 @@ fn Watcher.note_stray(edit self, file: Str, now: MonotonicTime) {
 }
 
 fn Watcher.note_every_file(edit self) {
-  // A close may be among the changes that were missed, and its file mustn't wait forever.
-  @unclosed.clear()
   @seen.clear()
   now = Clock.monotonic()
   for file in io.list_names(@drop) {
@@ -173,7 +168,7 @@ fn Watcher.handle(self, name: FileName) -> Turn {
   folder = io.Folder.open_to_read(@drop)
 
   // Linux only says whether a file is open to its owner or to root. Others have to go by the watch.
-  if folder.is_open_for_writing(file) else @unclosed.has(name) { return :still_open }
+  if folder.is_open_for_writing(file) else @uploads.may_be_open(file) { return :still_open }
 
   // Reading through a Folder refuses links and pipes, which a sender could plant.
   contents = folder.read(file) catch e {

@@ -195,6 +195,35 @@ test "a file that's closed before it's renamed is handled after the settle time"
   })
 }
 
+// The fake disk doesn't record this by itself.
+fn give_creation_time(created: system.FileTime) {
+  FileInfo.id_of.answer_next(:ok(unix.FileIdentity { mount: 1, created: created.to_nanos() }))
+}
+
+test "a new file isn't taken for a touched one because its date is so recent" {
+  after_first_revision(() => {
+    source_date = disk_time()
+    keeps_date = each(false, true)
+    if keeps_date { tick() }
+    give_creation_time(disk_time())
+    upload = begin("rent.r2.csv", "A,1\nB,2\n")
+    date = if keeps_date { source_date } else { none }
+    as_unit(() => file_details.set_metadata(upload, mode: 0o644, modified: date, accessed: date))
+    finish(upload)
+    expect verdicts_after(2100ms)[1..] == [unchanged]
+  })
+}
+
+test "touching a finished file doesn't hold it up, and nor does an open one that it replaced" {
+  after_first_revision(() => {
+    _abandoned = begin("rent.r2.csv", "A,1\n")
+    finish(begin(".up", "A,1\nB,2\n"))
+    rename(".up", "rent.r2.csv")
+    touch("rent.r2.csv")
+    expect verdicts_after(2100ms)[1..] == [unchanged]
+  })
+}
+
 table Name | file: Str {
   final    | "rent.r2.csv"
   hidden   | ".up"

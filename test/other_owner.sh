@@ -1,0 +1,73 @@
+#!/bin/sh
+# Runs the built program, $PROGRAM, where Linux won't tell it whether a file is open: the files are
+# another user's, and it lacks the capability that lets root ask. It runs in an empty folder.
+set -eu
+
+without_lease='setpriv --bounding-set=-lease --inh-caps=-lease'
+give_away() { chown 54321 "$1"; }
+
+: > source
+if ! give_away source || ! $without_lease true; then
+  echo 'skipped: this needs root and setpriv'
+  exit 0
+fi
+
+logged() {
+  for _ in $(seq 300); do
+    if grep -qF -- "$1" log; then return; fi
+    sleep 0.1
+  done
+  echo "not logged: $1"
+  cat log
+  exit 1
+}
+
+# begin FILE: writes half of a revision, and leaves it open.
+begin() {
+  exec 3> "drop/$1"
+  give_away "drop/$1"
+  printf 'key,amount\nA,1\n' >&3
+}
+
+finish() {
+  printf 'B,2\n' >&3
+  exec 3>&-
+}
+
+waiting() { logged "waiting for the sender to close the file file=\"$1.r1.csv\""; }
+whole() { logged "batch=\"$1\" revision=1 report=\"0001-r1-accepted\" reason=\"2 added"; }
+
+mkdir drop
+: > log
+$without_lease "$PROGRAM" drop out --settle 100ms 2>> log &
+differ=$!
+trap 'kill $differ 2> /dev/null || true' EXIT
+logged 'info: watching'
+
+# An open upload stays open when it's renamed or touched.
+begin .up
+mv drop/.up drop/renamed.r1.csv
+waiting renamed
+finish
+whole renamed
+
+begin touched.r1.csv
+sleep 0.02  # The disk's clock has to tick.
+touch drop/touched.r1.csv
+waiting touched
+finish
+whole touched
+
+# A sender may set a file's date or mode before it closes it.
+printf 'key,amount\nA,1\nB,2\n' > source
+cp -p source drop/copied.r1.csv
+whole copied
+
+begin .up
+printf 'B,2\n' >&3
+chmod 664 drop/.up
+exec 3>&-
+mv drop/.up drop/mode.r1.csv
+whole mode
+
+test "$(ls out/* | grep -c accepted)" = "$(ls drop | wc -l)"
