@@ -156,6 +156,15 @@ fn touch(file: Str) {
   })
 }
 
+fn day_before() -> system.FileTime { system.FileTime.of(Clock.now() - 24h) }
+
+// Does what `touch -c -m` does, which Linux reports as a write, though the fake disk doesn't.
+fn set_date(file: Str, date: system.FileTime) {
+  as_unit(() => file_details.set_metadata(io.Folder.open_to_edit("drop"), file, modified: date))
+  some(:ok(id)) = Watch.add.calls[0].result else panic("the drop folder is watched")
+  Watch.emit(id, :written, false, 0, file)
+}
+
 fn verdicts_after(time: Duration) -> List<Text> {
   _ = tasks.sleep(time)
   Log.lines.filter_map(line => copy try line.cut_text(" report=").1)
@@ -192,6 +201,27 @@ test "a file that's closed before it's renamed is handled after the settle time"
     finish(begin(".up", "A,1\nB,2\n"))
     rename(".up", "rent.r2.csv")
     expect verdicts_after(2100ms)[1..] == [unchanged]
+  })
+}
+
+test "a closed file whose date is set back at once is handled after the settle time" {
+  after_first_revision(() => {
+    finish(begin("rent.r2.csv", "A,5\nB,2\n"))
+    set_date("rent.r2.csv", day_before())
+    expect accepted_after(2100ms) == 2
+    finish(begin("rent.r3.csv", "A,5\nB,3\n"))
+    expect accepted_after(2100ms) == 3
+    expect io.read_text("out/rent/0002-r2-accepted/report.txt")
+      .contains("Total: 3.00 -> 7.00 (+4.00)")
+    expect io.read_text("out/rent/0003-r3-accepted/report.txt").ends_with("""
+      Amended: 1 payment (+1.00)
+        B
+          amount: 2.00 -> 3.00 (+1.00)
+
+      Unchanged: 1 payment (0.00)
+        A  5.00
+
+      """)
   })
 }
 
@@ -238,8 +268,6 @@ type Steps = List<Step> where it.size <= 8
 
 // What a sender does between its last write and its close. `cp -p` keeps the date.
 type Ending = nothing | sets_mode | keeps_date
-
-fn day_before() -> system.FileTime { system.FileTime.of(Clock.now() - 24h) }
 
 // Files get a later time from now on, though the differ doesn't get a turn.
 fn tick() { Fs.time += 1000 }
