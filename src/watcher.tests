@@ -263,23 +263,34 @@ table Name | file: Str {
 }
 
 // What may happen to a file while it's open. The differ only gets to look during a pause.
-type Step = write | rename(Name) | touch | chmod | short_pause | long_pause
+type Step = write | rename(Name) | touch | set_date | chmod | short_pause | long_pause
 type Steps = List<Step> where it.size <= 8
 
 // What a sender does between its last write and its close. `cp -p` keeps the date.
 type Ending = nothing | sets_mode | keeps_date
 
+// What may happen to a file once it's closed.
+type Afterward = rename(Name) | set_date | chmod | short_pause
+type Afterwards = List<Afterward> where it.size <= 4
+
 // Files get a later time from now on, though the differ doesn't get a turn.
 fn tick() { Fs.time += 1000 }
 
-test "whatever happens to an open upload, it's judged once, and whole" (
+test "whatever happens to an upload, it's judged once, whole, and soon after its close" (
   first_name: Name,
+  writes_over_a_file: Bool,
   steps: Steps,
   ending: Ending,
+  afterwards: Afterwards,
 ) {
   io.make_folders("drop/.incoming")
   after_first_revision(() => {
-    var name = first_name, rows = "A,1\n"
+    var name = first_name, rows = "A,1\n", is_just_touched = false
+    if writes_over_a_file {
+      finish(begin(name.file, "Old,1\n"))
+      expect accepted_after(10ms) == 1
+    }
+
     upload = begin(name.file, rows)
     for index, step in steps {
       tick()
@@ -290,10 +301,17 @@ test "whatever happens to an open upload, it's judged once, and whole" (
         }
         :rename(to) => rename(replace(edit name, to).file, to.file)
         :touch => touch(name.file)
+        :set_date => {
+          // Together, those two would be `touch -d`, which README.md gives as a limit.
+          if is_just_touched { expect accepted_after(10ms) == 1 }
+          set_date(name.file, day_before())
+        }
         :chmod => as_unit(() => file_details.set_metadata(upload, mode: 0o664))
         :short_pause => expect accepted_after(10ms) == 1
         :long_pause => expect accepted_after(3s) == 1
       }
+
+      is_just_touched = step is :touch or (is_just_touched and step is :write | :rename(_) | :chmod)
     }
 
     tick()
@@ -308,6 +326,16 @@ test "whatever happens to an open upload, it's judged once, and whole" (
     })
 
     finish(upload)
+    for step in afterwards {
+      tick()
+      match step {
+        :rename(to) => rename(replace(edit name, to).file, to.file)
+        :set_date => set_date(name.file, day_before())
+        :chmod => as_unit(() => file_details.chmod(in_drop(name.file), 0o664))
+        :short_pause => expect accepted_after(10ms) == 1
+      }
+    }
+
     rename(name.file, "rent.r2.csv")
     expect verdicts_after(2100ms).size == 2
     expect Fs.files["out/rent/0002-r2-accepted/revision.csv"] == "key,amount\n{rows}B,2\n".bytes
