@@ -90,18 +90,23 @@ NOTES.md has the finer rules and limits.
 Linux tells root and a file's owner whether the file is open, if it's on a local disk. Otherwise, as
 when each unit has its own account, the differ only hears of writes and closes, and not who made
 them. It then uses one rule: **a file counts as open from a write until the next close, even if it's
-renamed meanwhile.** The close that `touch` makes doesn't count. While a file counts as open, the
-log says `waiting for the sender to close the file` each minute, and later revisions go ahead.
+renamed meanwhile.** A plain `touch` doesn't count as a close, and setting the date back doesn't
+count as a write. While a file counts as open, the log says `waiting for the sender to close the
+file` each minute, and later revisions go ahead.
 
-**A finished file may wait wrongly** if its sender set its date or its mode just before closing it,
-and left its times as `touch` would. `cp -p` can do that when it writes over a file, from a source
-that's under two seconds old. So can any such sender on a disk that doesn't record when files were
-created.
+**A finished file may wait wrongly,** where it looks just like an open one:
+- It was trimmed or extended by its name, without being opened.
+- Its modification time alone was set, as by `touch -c -m`, to within two seconds of the present,
+  or to any time if the file was linked into place.
+- Its sender set its date or its mode just before closing it, and its times are as `touch` leaves
+  them. `cp -p` can do that when it writes over a file, from a source that's under two seconds old,
+  or if `touch` follows at once. So can any such sender on a disk that doesn't record when files
+  were created.
 
 **To release it,** first make sure that it's complete. Then open and close it without writing, as
-`: >> drop/rent.r2.csv` does, or move it out of the drop folder and back. Restarting the differ
-releases every file. If a later revision was accepted meanwhile, this one is rejected as late,
-unless you first take that one back.
+`: >> drop/rent.r2.csv` does, or move it out of the drop folder and back. `touch` may not do it.
+Restarting the differ releases every file, even one that's really open. If a later revision was
+accepted meanwhile, this one is rejected as late, unless you first take that one back.
 
 **Part of an upload may still be judged,** if it pauses for the settle time at the end of a row:
 - It began before the differ was watching its folder, or before Linux last dropped change events.
@@ -109,6 +114,9 @@ unless you first take that one back.
 - Another program opened it for writing and closed it, as `touch -m`, `touch -a` and `touch -d` do.
   Even a plain `touch` is missed within a few milliseconds of the file's creation, or if the file
   is renamed or gets a new mode over two seconds later, while the differ has been busy.
+- It had been closed, and was opened again, written to and given another date, all before the differ
+  could look at it. Renaming it, or changing its mode, over two seconds after the write does the
+  same.
 
 A unit avoids all of these by closing a file under a name that starts with a dot, and only then
 renaming it.
@@ -193,7 +201,7 @@ The tests include these:
   cuts and full disks. Every saved file is compared with a model (src/model_folders.tests). Fixed
   histories also fail partway through saving.
 - An upload begins at each step of reading a file, and either folder is lost in five ways.
-- Another user's drawn uploads are renamed, touched and paused while they're open.
+- Another user's drawn uploads are renamed, touched, given other dates and paused.
 - The scripts in test/ run the built program on real files, on a batch with every possible code, on
   files too large for its memory and, if they're run as root, on another user's uploads.
 

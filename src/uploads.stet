@@ -2,26 +2,30 @@
 // owner, so others have to go by the watch. A file counts as open from a write until the next
 // close, under whatever name.
 //
-// The watch doesn't report opens, or who did what, so `touch` looks just like a sender's last step.
-// Only the file's times tell them apart, and until they have, the file counts as open.
+// The watch doesn't report opens, or who did what. So `touch` looks just like a sender's last step,
+// and `touch -c -m` like a write. Only the file itself tells them apart, and until it has been
+// looked at, it counts as open.
 import file_details
 import io
 import system { FileTime }
 import unix { Metadata }
 
-table Stage    | may_be_open: Bool {
-  closed       | false
-  open         | true
-  maybe_closed | true  // the close came straight after a change to its times or its mode
-}
+type Stage =
+  | closed
+  | open
+  | maybe_closed    // the close came straight after a change to its times or its mode
+  | maybe_reopened  // a write was reported after the close
 
-data Upload { stage: Stage = :closed, has_new_metadata: Bool = false }
+// `closed_size` is its size when it was last closed, if that was seen.
+data Upload { stage: Stage = :closed, has_new_metadata: Bool = false, closed_size: Int? = none }
 
 fn Upload.after(self, change: unix.ChangeKind) -> Upload {
   match change {
-    :written => Upload { stage: :open }
+    :created => Upload { closed_size: 0 }  // No close follows if it's a link.
+    :written if @stage is :open => Upload { stage: :open }
+    :written => Upload { stage: :maybe_reopened, closed_size: @closed_size }
     :metadata_changed => Upload { ..self, has_new_metadata: true }
-    :closed_after_write if @stage.may_be_open and @has_new_metadata => Upload {
+    :closed_after_write if @stage != :closed and @has_new_metadata => Upload {
       stage: :maybe_closed,
     }
     else => Upload {}
@@ -34,7 +38,7 @@ pub type Uploads { drop: Path, files: Map<Text, Upload> = Map(), last_move: (Int
 pub fn Uploads.new(drop: Path) -> Uploads { Uploads { drop } }
 
 pub fn Uploads.may_be_open(self, file: Str) -> Bool {
-  @files.get(file)?.stage.may_be_open else false
+  @files.get(file) is some(upload) and upload.stage != :closed
 }
 
 // The files are looked at last, when they have their latest names.
@@ -64,18 +68,26 @@ fn Uploads.follow(edit self, change: unix.Change) {
 
 fn Uploads.look_at(edit self, file: Str) {
   edit upload = @files.get(file) else return
-  if upload.stage is :maybe_closed {
-    upload.stage = if Times.of(@drop, file).may_be_touched() { :open } else { :closed }
+  if upload.stage is :open or (upload.stage is :closed and upload.closed_size is not none) {
+    return
   }
-}
 
-data Times { created: FileTime?, modified: FileTime, accessed: FileTime, changed: FileTime }
+  folder = io.Folder.open_to_read(@drop)
+  found = file_details.metadata_in(folder, file) else return
+  is_open = match upload.stage {
+    :closed => false
+    :open => true
+    :maybe_closed => may_be_touched(found, creation_time(folder, file))
+    // A file that's trimmed by its name can't be told from one that's being sent again.
+    :maybe_reopened => (upload.closed_size is some(size) and size != found.size)
+      or not is_redated(found, creation_time(folder, file))
+  }
 
-fn Times.of(drop: Path, file: Str) -> Times {
-  folder = io.Folder.open_to_read(drop)
-  Metadata { modified, accessed, changed, .. } =
-    file_details.metadata_in(folder, file) else fail folder.error(file, :missing)
-  Times { created: creation_time(folder, file), modified, accessed, changed }
+  upload = if is_open {
+    Upload { stage: :open, has_new_metadata: upload.has_new_metadata }
+  } else {
+    Upload { closed_size: found.size }
+  }
 }
 
 // Not every disk records it, and a file that can't be read doesn't give it.
@@ -90,13 +102,13 @@ fn creation_time(folder: io.Folder, file: Str) -> FileTime? {
 const slack = 2s
 
 // Whether the file's date can only have been set on purpose, as `cp -p` does.
-fn Times.is_redated(self) -> Bool {
-  (@created is some(created) and @modified < created)
-    or (@changed.moment() - @modified.moment()).abs() > slack
+fn is_redated(file: Metadata, created: FileTime?) -> Bool {
+  (created is some(time) and file.modified < time)
+    or (file.changed.moment() - file.modified.moment()).abs() > slack
 }
 
 // `touch` gives `accessed` the present time too, which a write doesn't. But all of a file's times
 // start out the same, and a small one is written before the disk's clock ticks.
-fn Times.may_be_touched(self) -> Bool {
-  not @is_redated() and @accessed >= @modified and @modified != @created
+fn may_be_touched(file: Metadata, created: FileTime?) -> Bool {
+  not is_redated(file, created) and file.accessed >= file.modified and file.modified != created
 }

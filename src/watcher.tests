@@ -133,9 +133,9 @@ fn begin(file: Str, rows: Str) -> io.File {
   })
 }
 
-// Dropping the file closes it.
 fn finish(take upload: io.File, rows: Str = "") {
   if not rows.is_empty() { as_unit(() => upload.add(rows)) }
+  upload.close() catch e { panic("the unit failed: {e}") }
 }
 
 fn rename(from: Str, to: Str) { as_unit(() => io.rename(in_drop(from), in_drop(to))) }
@@ -222,6 +222,37 @@ test "a closed file whose date is set back at once is handled after the settle t
         A  5.00
 
       """)
+  })
+}
+
+test "a closed file that's trimmed waits with a warning, until it's released as README.md says" {
+  after_first_revision(() => {
+    finish(begin("rent.r2.csv", "A,1\nB,2\nC,3\n"))
+    if each(false, true) { expect accepted_after(10ms) == 1 }
+    Fs.files["drop/rent.r2.csv"] = copy "key,amount\nA,1\nB,2\n".bytes
+    Watch.after(0s, :written, "drop/rent.r2.csv")
+    expect accepted_after(3s) == 1 and Log.lines.last() == waiting
+    if each(false, true) {
+      finish(as_unit(() => io.open_to_write("drop/rent.r2.csv", durable: false)))
+    } else {
+      as_unit(() => io.rename("drop/rent.r2.csv", "elsewhere"))
+      as_unit(() => io.rename("elsewhere", "drop/rent.r2.csv"))
+    }
+
+    expect verdicts_after(2100ms)[1..] == [unchanged]
+  })
+}
+
+test "a file that's being written over isn't finished just because its size is the same" {
+  after_first_revision(() => {
+    finish(begin("rent.r2.csv", "A,7\nB,7\n"))
+    expect accepted_after(10ms) == 1
+    upload = as_unit(() => io.open_to_write("drop/rent.r2.csv", durable: false))
+    as_unit(() => upload.write_at(0, "key,amount\nA,1\n"))
+    expect accepted_after(3s) == 1 and Log.lines.last() == waiting
+    as_unit(() => upload.write_at(15, "B,2\n"))
+    finish(upload)
+    expect verdicts_after(2100ms)[1..] == [unchanged]
   })
 }
 

@@ -70,4 +70,25 @@ exec 3>&-
 mv drop/.up drop/mode.r1.csv
 whole mode
 
+# Linux reports a change of date alone as a write, whether the file is closed or open.
+begin dated.r1.csv
+finish
+touch -c -m -d yesterday drop/dated.r1.csv
+whole dated
+
+begin early.r1.csv
+touch -c -m -d yesterday drop/early.r1.csv
+waiting early
+finish
+whole early
+
+# So it does a trim by the file's name. That file waits until it's released.
+cp -p source drop/.up
+printf 'C,3\n' >> drop/.up
+perl -e 'truncate "drop/.up", 19'
+mv drop/.up drop/trimmed.r1.csv
+waiting trimmed
+: >> drop/trimmed.r1.csv
+whole trimmed
+
 test "$(ls out/* | grep -c accepted)" = "$(ls drop | wc -l)"
