@@ -194,6 +194,49 @@ test "an old baseline with 12.500 and no last line break is read as it was then"
     """)
 }
 
+fn zero_byte(line: Int) -> Text { "line {line} has a zero byte, so the file may be damaged" }
+
+test "a zero byte rejects a file, after its rows' problems and before a missing line break" {
+  send_file("rent.r1.csv", "key,amount,payee\nA,1,Acme\nB,2,Bo\0\0\0\0le\n")
+  send_file("rent.r2.csv", "key,amount,payee\nA,1,A\0\nA,2,x\nB,3,\0y")
+  send_file("rent.r3.csv", "key,amount\nA,1\n\0\0\0\0\n")
+  expect entries() == "0001-r1-rejected 0002-r2-rejected 0003-r3-rejected"
+  expect problems_in("0001-r1-rejected") == [zero_byte(3)]
+  expect problems_in("0002-r2-rejected")
+    == ["key A is repeated, on lines 2, 3", zero_byte(2), cut_off]
+  expect problems_in("0003-r3-rejected") == [
+    "the file isn't valid CSV: a row has a different number of cells than the header, on line 3",
+  ]
+}
+
+test "a late file with a zero byte is rejected only as late, unless its rows have other problems" {
+  send("rent.r3.csv", "A,1\n")
+  send("rent.r1.csv", "A\0,1{each("\n", "")}")
+  send("rent.r2.csv", "A,1\n,\0\n")
+  expect problems_in("0002-r1-rejected") == ["the later revision 3 has already been accepted"]
+  expect problems_in("0003-r2-rejected").last() == zero_byte(3)
+}
+
+test "an old baseline with a zero byte still opens" {
+  first = "key,amount,payee\nA,1,Ac\0me\n"
+  if each(false, true) {
+    plant_old_entry("0001-r1-accepted", first)
+  } else {
+    entry = Entry {
+      position: 1,
+      revision: revision.Revision { number: 1, label: "r1" },
+      outcome: :accepted,
+    }
+
+    Archive { top: "out" }.add("rent", entry, first, "")
+  }
+
+  send_file("rent.r1.csv", first)
+  send_file("rent.r2.csv", "key,amount,payee\nA,1,Acme\n")
+  expect entries() == "0001-r1-accepted 0002-r2-accepted"
+  expect report_in("0002-r2-accepted").contains(`payee: "Ac\u{0}me" -> "Acme"`)
+}
+
 test "a damaged old baseline, which has no checksum, isn't taken for an empty one" {
   plant_old_entry("0001-r1-accepted", "")
   expect send("rent.r2.csv", "A,2\n") fails DamagedBaseline { .. }
