@@ -14,7 +14,7 @@ pub table Revision | label: Str | number: Int {
   ten              | "r10"      | 10
 }
 
-pub type Flaw = repeats(Key, Slot) | not_utf8 | cut_off
+pub type Flaw = repeats(Key, Slot) | not_utf8 | cut_off | zeroed(Slot)
 
 // `problem` is the reason that the file has to be rejected for even if it's late, if there is one.
 data Upload { contents: List<u8>, sheet: Sheet, problem: Text? }
@@ -24,6 +24,11 @@ fn Upload.new(take sheet: Sheet, flaw: Flaw?) -> Upload {
     none => Upload { contents: sheet.file().into_bytes(), sheet, problem: none }
     some(:cut_off) => Upload {
       contents: concat([sheet.file().trim_suffix("\n")]),
+      sheet,
+      problem: none,
+    }
+    some(:zeroed(slot)) => Upload {
+      contents: concat([sheet.file(), sheet.row(:longer, slot).replace("P10", "P\0\0")]),
       sheet,
       problem: none,
     }
@@ -176,6 +181,11 @@ fn BatchState.handle(edit self, batch: Batch, revision: Revision, upload: Upload
     if problem is none and revision.number < last.number {
       problem = "the later revision {last.number} has already been accepted"
     }
+  }
+
+  if problem is none and upload.contents.cut(0) is (above, some(_)) {
+    line = above.count(byte => byte == '\n') + 1
+    problem = "line {line} has a zero byte, so the file may be damaged"
   }
 
   if problem is none and not upload.contents.ends_with("\n") {

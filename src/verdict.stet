@@ -100,6 +100,11 @@ pub fn judge(number: Int, contents: [u8], baseline: Baseline?) -> Verdict {
   // A file that stops partway through a line is never accepted.
   claim if result is :accepted(_) { contents.last() == '\n' }
 
+  // Nor is one that a broken transfer has left zeros in.
+  claim if result is :accepted(_) {
+    every byte in contents { byte != 0 }
+  }
+
   // Old figures never replace newer ones.
   claim if result is :accepted(_) and baseline is some(last) {
     number >= last.entry.revision.number

@@ -55,3 +55,12 @@ test "wherever a file is cut, it's accepted only if its last row is whole" (
     }
   }
 }
+
+test "wherever a block of a file turns to zeros, it isn't accepted" (sheet: Sheet, length: u8) {
+  whole = sheet.file()
+  for start in 0..whole.size {
+    var damaged = copy whole.bytes
+    for index in start..min(start + 1 + Int(length), whole.size) { damaged[index] = 0 }
+    expect judge(1, damaged, none) is :rejected(_)
+  }
+}
