@@ -31,6 +31,7 @@
     one.
 12. Renaming a report's folder never silently changes the baseline, apart from the limits in
     README.md.
+13. A file with a zero byte is never newly accepted.
 
 ## Other rules
 - A revision is a CSV file with `key` and `amount` columns, named `BATCH.rN.csv`.
@@ -77,10 +78,12 @@
 - A column that a revision lacks counts as empty cells, and the order of rows and columns is
   ignored.
 - A rejection lists every repeated key, then each line's missing key, bad amount and bad currency,
-  and last of all a missing line break at the end. But a file is rejected for that one reason if it
-  isn't UTF-8 or valid CSV, lacks `key` or `amount`, has a value in a column with no name, or is
-  late and has nothing wrong in its rows. So a key that's repeated in invalid CSV is only named once
-  the CSV is mended.
+  then the first line with a zero byte, and last of all a missing line break at the end. But a file
+  is rejected for that one reason if it isn't UTF-8 or valid CSV, lacks `key` or `amount`, has a
+  value in a column with no name, or is late and has no problem with a key, an amount or a currency.
+  So a key that's repeated in invalid CSV is only named once the CSV is mended.
+- A zero byte's line is the one that it's on, even if its row began on an earlier one. A baseline is
+  never refused for a zero byte.
 - The log has a rejection's first reason and the number of others. A verdict is logged after its
   report is saved, so a crash or a disk error between the two leaves a report with none in the log.
 - Nothing but memory limits the size of a file or a column's name. A report repeats that name for

@@ -44,6 +44,7 @@ The report is:
 - **It has to end with a line break,** LF or CR LF, or it's rejected, since it may be cut off. A cut
   exactly between two rows can't be seen: that file is accepted, and the rows after the cut show as
   removed.
+- **A file with a zero byte is rejected,** since a broken transfer may have left it there.
 - **Leading zeros don't count in a key made only of the digits 0 to 9,** so 000101 and 101 are one
   key, but P007 isn't P7. A file that has both 007 and 7 repeats a key, and is rejected.
 - **A batch may mix currencies,** in a column named `currency`. If any row has one, every row needs
@@ -150,7 +151,7 @@ that was worked out. The proofs don't rule out a panic, and they rely on Stet's 
   file is rejected.
   - Each row has a key and a good amount, and no key is repeated.
   - Each row has a currency code, or no row has a currency.
-  - The file ends with a line break.
+  - The file has no zero byte, and ends with a line break.
   - Its number isn't below the baseline's.
 - **Repeats.** If a rejected file can be read, every key that it repeats is found, and no other.
 - **The comparison.** Each row is one payment. Every payment in the file or the baseline is in
@@ -193,7 +194,7 @@ Besides the gaps above, these jobs aren't proved:
 The tests include these:
 
 - Drawn CSV files are read back, with quotes, line breaks, blank rows and columns in any order.
-- Drawn files are cut at every byte, and drawn amounts are written in six notations.
+- Drawn files are cut or zeroed at every byte, and drawn amounts are written in six notations.
 - Reports are compared with a model (src/model.tests), on drawn pairs of revisions, with and
   without currencies and leading zeros.
 - Drawn histories of two batches run through the real main on a simulated machine, with rejected,

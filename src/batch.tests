@@ -44,6 +44,12 @@ test "every problem is listed, and the repeated keys come first" {
   ]
 }
 
+test "a zero byte's line counts every line break, even in a quoted cell" {
+  (file, line) =
+    each(("key,amount,no\0te\n", 1), ("\r\nkey,amount,note\r\n\r\nA,1,\"x\ny\0\"\r\nB,2,\0\r\n", 5))
+  expect problems_in(file) == ["line {line} has a zero byte, so the file may be damaged"]
+}
+
 test "a damaged file is read or rejected, and never crashes or hangs" (
   position: u16,
   new_byte: u8?,

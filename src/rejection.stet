@@ -8,6 +8,7 @@ pub type Problem =
   | missing_key(line: Size)
   | bad_amount(line: Size, amount: Text, places: Places)
   | bad_currency(line: Size, currency: Text)
+  | zero_byte(line: Size)
   | cut_off
   | not_utf8
   | not_csv(csv.ParseError)
@@ -30,6 +31,7 @@ pub fn Problem.message(self) -> Text {
     }
     :bad_currency(line, cell) =>
       "line {line} has {quote.always(cell)} where a currency such as EUR belongs"
+    :zero_byte(line) => "line {line} has a zero byte, so the file may be damaged"
     :cut_off => "the file doesn't end with a line break, so it may be cut off"
     :not_utf8 => "the file isn't UTF-8 text"
     :not_csv(error) => "the file isn't valid CSV: {error}"

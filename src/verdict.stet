@@ -27,13 +27,13 @@ spec fn payments_of(baseline: Baseline?) -> Payments {
 }
 
 pub fn judge(number: Int, contents: [u8], baseline: Baseline?) -> Verdict {
-  // A revision is accepted exactly when its rows can be read, they're acceptable, it ends with a
-  // line break and it isn't late.
+  // A revision is accepted exactly when its rows can be read, they're acceptable, it has no zero
+  // byte, it ends with a line break and it isn't late.
   claim if rows.read(contents) fails _ { result is :rejected(_) }
   claim if rows.read(contents) returns sent {
     (result is :accepted(_))
       == (batch.is_acceptable(sent, :strict)
-        and contents.last() == '\n'
+        and batch.is_intact(contents)
         and not is_late(number, baseline))
   }
 
@@ -113,7 +113,8 @@ pub fn judge(number: Int, contents: [u8], baseline: Baseline?) -> Verdict {
   late = lateness(number, baseline)
   payments = batch.read(contents) catch rejected {
     // If nothing is wrong in a late file's rows, being late is its one reason.
-    return :rejected(if rejected.problems is [:cut_off] { late else rejected } else { rejected })
+    has_good_rows = rejected.problems.all(problem => problem is :zero_byte(_) | :cut_off)
+    return :rejected(if has_good_rows { late else rejected } else { rejected })
   }
 
   if late is some(rejected) { return :rejected(rejected) }
