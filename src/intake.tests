@@ -237,6 +237,34 @@ test "an old baseline with a zero byte still opens" {
   expect report_in("0002-r2-accepted").contains(`payee: "Ac\u{0}me" -> "Acme"`)
 }
 
+test "lines and rows of spaces are skipped, but a payment's own spaces are kept" {
+  send_file("rent.r1.csv", "  \nkey,amount,payee\nA,1,\"x\n  \ny\"\n, , \n\t\nB,2, \n")
+  expect entries() == "0001-r1-accepted"
+  expect comparison_in("0001-r1-accepted").lines()[..6] == [
+    "Payments: 0 -> 2 (+2)",
+    "Total: 0.00 -> 3.00 (+3.00)",
+    "",
+    "Added: 2 payments (+3.00)",
+    `  A  1.00  payee="x\u{a}  \u{a}y"`,
+    `  B  2.00  payee=" "`,
+  ]
+}
+
+test "a skipped line is still counted, and a row that's narrow or has a value isn't skipped" {
+  send("rent.r1.csv", "A,1\n   \nA,2\n")
+  send("rent.r2.csv", "A,1\n  ")
+  send_file("rent.r3.csv", "key,amount,payee\nA,1,x\n, \n")
+  send_file("rent.r4.csv", "key,amount,payee\nA,1,x\n , ,y\n")
+  expect problems_in("0001-r1-rejected") == ["key A is repeated, on lines 2, 4"]
+  expect problems_in("0002-r2-rejected") == [cut_off]
+  expect problems_in("0003-r3-rejected") == [
+    "the file isn't valid CSV: a row has a different number of cells than the header, on line 3",
+  ]
+
+  expect problems_in("0004-r4-rejected")
+    == ["line 3 has no key", `line 3 has "" where an amount such as 1250.00 belongs`]
+}
+
 test "a damaged old baseline, which has no checksum, isn't taken for an empty one" {
   plant_old_entry("0001-r1-accepted", "")
   expect send("rent.r2.csv", "A,2\n") fails DamagedBaseline { .. }
