@@ -49,8 +49,9 @@ spec fn are_names_in(names: [Text], header: [Text]) -> Bool {
     and every index in 0..names.size { is_name_for(names[index], header[index]) }
 }
 
+// The records that have anything but spaces in them.
 spec fn filled(records: [List<Text>]) -> [List<Text>] {
-  records.filter(cells => any cell in cells { not cell.is_empty() })
+  records.filter(cells => any cell in cells { not is_trimmed("", cell) })
 }
 
 spec fn are_rows_of(rows: [Row], names: [Text], records: [List<Text>]) -> Bool {

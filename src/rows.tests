@@ -70,7 +70,14 @@ data Cell { pieces: Pieces, is_quoted: Bool }
 // A column comes before those with a higher rank.
 data Heading { rank: u8, is_left_out: Bool, is_shouted: Bool, is_padded: Bool, is_quoted: Bool }
 
-type Blank = empty_line | empty_cells | quoted_cells
+table Space | text: Str {
+  nothing   | ""
+  spaces    | "  "
+  tab       | "\t"
+  unusual   | "\u{a0}\u{b}\u{85}\u{3000}"
+}
+
+type Blank = line(Space) | cells(first: Space, others: Space) | quoted_cells(Space)
 type Blanks = List<Blank> where it.size <= 2
 data Line { blanks_above: Blanks, cells: [Cell; 6], ends_in_crlf: Bool }
 type Lines = List<Line> where it.size <= 6
@@ -131,9 +138,9 @@ fn Sheet.blank_rows(self, blanks: [Blank], line_break: Str) -> Text {
   commas = ",".repeat(@columns().size - 1)
   blanks
     .map(blank => match blank {
-      :empty_line => "{line_break}"
-      :empty_cells => "{commas}{line_break}"
-      :quoted_cells => "\"\"{commas.replace(",", ",\"\"")}{line_break}"
+      :line(space) => "{space.text}{line_break}"
+      :cells(first, others) => "{first.text}{commas.replace(",", ",{others.text}")}{line_break}"
+      :quoted_cells(space) => "\"{space.text}\"{commas.replace(",", ",\"\"")}{line_break}"
     })
     .join("")
 }
@@ -152,7 +159,7 @@ fn Sheet.file_and_rows(self) -> (Text, List<Row>) {
       value = cell.value()
       cells.push(written(value, cell.is_quoted))
       if value.is_empty() { continue }
-      is_blank = false
+      if not without_spaces_around(value).is_empty() { is_blank = false }
       match column {
         :key => row.key = without_spaces_around(value)
         :amount => row.amount = without_spaces_around(value)
