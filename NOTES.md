@@ -32,13 +32,16 @@
 12. Renaming a report's folder never silently changes the baseline, apart from the limits in
     README.md.
 13. A file with a zero byte is never newly accepted.
+14. Skipping blank rows never drops or alters a payment.
 
 ## Other rules
 - A revision is a CSV file with `key` and `amount` columns, named `BATCH.rN.csv`.
 - A batch's first accepted revision is compared with an empty one, so all its payments are added.
 - A file with a header and no rows is accepted, and removes every payment.
-- Blank rows are skipped, above the header too. But below it, a row of empty cells has to be as wide
-  as the header, like any other.
+- Blank rows are skipped, above the header too, but count in line numbers. A row is blank if its
+  cells are all empty or only spaces, which are the characters that a key loses from its ends. Below
+  the header, it has to be as wide as the header, like any other, unless its line has nothing but
+  spaces. A CR that's outside quotes and has no LF after it is invalid CSV, even there.
 - Revision numbers may skip and may have leading zeros, up to 199 digits in all. Revisions that land
   together are handled in the order of their numbers.
 - A revision whose number is below the baseline's is rejected as late, so that old figures never

@@ -143,8 +143,9 @@ The proofs cover what the differ works out about a revision, and how it saves th
 the reports and the log is only tested,** including that it shows every payment, field and figure
 that was worked out. The proofs don't rule out a panic, and they rely on Stet's own libraries.
 
-- **Reading.** If a file can be read as CSV with the right columns, each row that isn't blank is
-  kept, with every cell under its own column.
+- **Reading.** If a file can be read as CSV with the right columns, each row that has anything but
+  spaces in it is kept, with every cell under its own column. That a blank row doesn't reject the
+  file is only tested.
 - **Keys.** Two spellings are one key exactly when they're the same, or they're all digits and
   differ only in their leading zeros.
 - **The verdict.** A file that can be read is accepted exactly when all of these hold. Any other

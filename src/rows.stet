@@ -87,6 +87,7 @@ fn read_csv(text: Str) -> List<Row> {
   }
 
   var reader = csv.reader(text, ','), names = List<Text>(), rows = List<Row>()
+  var lines = List<Str>()  // Few files need these.
   spec whole = csv.table_of(csv.without_bom(text, true), ',')
   spec var records = List<List<Text>>()
   while reader.next() {
@@ -101,10 +102,16 @@ fn read_csv(text: Str) -> List<Row> {
     spec records = records + [reader.row]
     if names.is_empty() {
       if not is_blank(reader.row) { names = column_names(reader.row, reader.line) }
-    } else if reader.row.size != names.size {
-      fail csv.ParseError { line: reader.line, kind: :wrong_cell_count }
-    } else if not is_blank(reader.row) {
-      rows.push(row_of(names, reader.row, reader.line))
+    } else if reader.row.size == names.size {
+      if not is_blank(reader.row) { rows.push(row_of(names, reader.row, reader.line)) }
+    } else {
+      misfit = csv.ParseError { line: reader.line, kind: :wrong_cell_count }
+      if not is_blank(reader.row) { fail misfit }
+
+      // A line of spaces is skipped. The reader gives the same for `" "`, which is a narrow row.
+      if lines.is_empty() { lines = text.lines() }
+      is_skipped = lines.get(reader.line - 1) is some(line) and is_spaces(line)
+      if not is_skipped { fail misfit }
     }
   }
 
@@ -113,8 +120,11 @@ fn read_csv(text: Str) -> List<Row> {
   rows
 }
 
-// A spreadsheet saves a blank row as a row of empty cells.
-fn is_blank(cells: [Text]) -> Bool { cells.all(cell => cell.is_empty()) }
+// Str.is_blank would also allow invisible characters, which a key doesn't lose.
+fn is_spaces(text: Str) -> Bool { unicode.trim(text).is_empty() }
+
+// A spreadsheet saves a blank row as a row of empty cells, and some tools pad those.
+fn is_blank(cells: [Text]) -> Bool { cells.all(cell => is_spaces(cell)) }
 
 fn column_names(header: [Text], line: Size) -> List<Text> {
   claim if succeeds {

@@ -51,6 +51,17 @@ test "a row that's too short or too long is rejected, and so is a repeated colum
   }
 }
 
+test "a row of spaces has to be as wide as the header, like a row of empty cells" {
+  row = each(`""`, `" "`, "\"\n\"", "\" \r\n \"", " , ", " , , , ")
+  expect read("key,amount,payee\nP1,1,\"x\n\"\n \n{row}\n") fails Rejection {
+    problems: [:not_csv(csv.ParseError { line: 5, kind: :wrong_cell_count })],
+  }
+}
+
+test "an invisible character that a key would keep isn't a space" {
+  expect read("key,amount\n\u{200b},\n") == [Row { line: 2, key: "\u{200b}", amount: "" }]
+}
+
 // The rest of this file draws a sheet, writes it as CSV without the library, and reads it back.
 table Column | header: Str            | read_as: Str {
   key        | "key"                  | "key"
