@@ -1,13 +1,7 @@
 # Notes
 
 ## Open questions
-- A baseline that was accepted while leading zeros still counted may have two payments under what is
-  now one key, such as 007 and 7. Which of them does the next revision's row continue? For now it's
-  the one that's spelled the same, or else one that's unchanged, or else the first in a report's
-  order. The others are listed as removed, so that no payment or money goes missing (rules 1 and 4).
-  That one report can then show a key in two classes, under different spellings, which SPEC.md
-  otherwise rules out. A new revision that still has both is rejected, so its unit has to give one
-  of them another key.
+None.
 
 ## Rules that must always hold
 1. Every payment in either revision is listed exactly once, as added, removed, amended or unchanged.
@@ -23,7 +17,7 @@
    stopped or the power fails.
 7. A file that stops partway through a line is never accepted.
 8. Amounts in different currencies are never added together or subtracted from each other, in a
-   report or the log.
+   report or the log, so long as their column is named `currency`.
 9. No amount is ever rounded, and a change of currency is never reported as unchanged.
 10. Gaining or losing leading zeros in a key of digits doesn't turn a payment into one removed and
     one added.
@@ -42,19 +36,24 @@
   cells are all empty or only spaces, which are the characters that a key loses from its ends. Below
   the header, it has to be as wide as the header, like any other, unless its line has nothing but
   spaces. A CR that's outside quotes and has no LF after it is invalid CSV, even there.
-- Revision numbers may skip and may have leading zeros, up to 199 digits in all. Revisions that land
-  together are handled in the order of their numbers.
+- Revision numbers may skip, and go up to 9223372036854775807. With leading zeros they may have 199
+  digits in all. A file with a larger or longer one is ignored, and the log says that its name isn't
+  `BATCH.rN.csv`. Revisions that land together are handled in the order of their numbers.
 - A revision whose number is below the baseline's is rejected as late, so that old figures never
   replace new ones. Other contents under the baseline's own number are judged like any new revision.
 - A file whose bytes are the same as when its name was last handled gets no new report. That goes
   by the saved checksum, or by the copy in a folder that has none. So an edit to any copy but the
   baseline's has no effect, unless its folder has no checksum.
 - Keys, amounts and currencies lose the spaces around them, so a cell of spaces there is an empty
-  one. Column names lose those too, and ignore case. In a key made only of the digits 0 to 9, of
-  any length, leading zeros don't count, so 0 is 000. Otherwise keys, batch names and cells are
-  compared exactly.
-- A file that has both 007 and 7 repeats a key, which is named as its first row spells it. A
-  baseline that has both is never refused for that.
+  one. Column names lose those too. In a key made only of the digits 0 to 9, of any length, leading
+  zeros don't count, so 0 is 000. Otherwise keys, batch names and cells are compared exactly.
+- Column names are compared in lower case. So Straße and STRASSE are different columns, as are Alıcı
+  and ALICI, and changing one to the other amends every payment that fills it.
+- A file that has both 007 and 7 repeats a key, which is named as its first row spells it.
+- An old baseline that has both is never refused for that. The next revision's row continues the one
+  that's spelled the same, or else one that's unchanged, or else the first in a report's order. The
+  others are listed as removed, so that one report can show a key in two classes, under different
+  spellings.
 - Keys that only look alike are different payments: `P1`, `p1` and `P1` with an invisible character,
   and the two ways that Unicode has to write `ü`, which a report shows alike.
 - An amount may be zero or negative, since a batch may hold a reversal.
@@ -87,14 +86,17 @@
   So a key that's repeated in invalid CSV is only named once the CSV is mended.
 - A zero byte's line is the one that it's on, even if its row began on an earlier one. A baseline is
   never refused for a zero byte.
-- The log has a rejection's first reason and the number of others. A verdict is logged after its
-  report is saved, so a crash or a disk error between the two leaves a report with none in the log.
+- The log has a rejection's first reason and the number of others, but cuts that short after 1,000
+  bytes, which can lose the number. The report is complete.
+- A verdict is logged after its report is saved, so a crash or a disk error between the two leaves a
+  report with none in the log.
 - Nothing but memory limits the size of a file or a column's name. A report repeats that name for
   each added or removed payment, so a name of 100 KB on 5,000 rows makes a report of 500 MB.
 - A report spells each key as the new revision does, or as the baseline does if the payment was
   removed. A change in a key's leading zeros isn't an amendment, and isn't mentioned.
-- A report lists each class in the order of those spellings, character by character. It shows a
-  control character, an unusual space or an invisible character as an escape, such as `\u{a0}`.
+- A report lists each class in the order of those spellings, character by character. It shows
+  control characters, unusual spaces and most invisible characters as escapes, such as `\u{a0}`. A
+  few that may look blank aren't escaped, such as U+FFF9 and U+2800.
 - An empty or unreadable file, a link, a pipe, a subfolder and a file with another kind of name get
   a warning in the log and no report, and so does whatever lands in a subfolder. A name in the drop
   folder that starts with a dot gets neither.
@@ -107,6 +109,8 @@
   doesn't match its checksum, or its folders are misnamed or out of sequence, that's logged and
   tried again each minute. The batch's later revisions wait until that works or the file is removed,
   and other batches go on.
+- Files are handled one at a time. A sender that holds a write lease on its file can stop every
+  batch for 45 seconds.
 - The log names one misnamed folder at a time. A folder in a batch's reports that the differ can't
   look into holds the batch too, since it may be one. A link there isn't a folder.
 - A baseline is checked when a revision is to be compared with it, and when its own file is seen

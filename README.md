@@ -39,24 +39,41 @@ The report is:
 
 - **A revision** is a UTF-8 CSV file named `BATCH.rN.csv`. It has the columns `key` and `amount`,
   and any others. It's read once it has been closed and left alone for two seconds, or for the time
-  that `--settle` gives. The safest way to send one is under a name that starts with a dot, and then
-  to rename it. The drop folder is never changed.
+  that `--settle` gives, apart from the limits under "When a file is finished". The safest way to
+  send one is under a name that starts with a dot, and then to close and rename it. The drop folder
+  is never changed.
+- **Give each correction a higher number.** A file with the same bytes as when its name was last
+  handled gets no report and no line in the log, so sending r1 again doesn't undo r2. If r2 and r02
+  land together, or while the differ is stopped, r2 is handled last, whichever is newer. A file
+  that's hard-linked into the drop folder, and then rewritten by its other name, goes unnoticed
+  until a restart.
 - **It has to end with a line break,** LF or CR LF, or it's rejected, since it may be cut off. A cut
   exactly between two rows can't be seen: that file is accepted, and the rows after the cut show as
   removed.
-- **A file with a zero byte is rejected,** since a broken transfer may have left it there.
+- **A file with a zero byte is rejected,** since a broken transfer may have left it there. Other
+  damage isn't seen if the file is still valid.
+- **A quote opens a cell that runs to the next quote,** even on a later line. So two ditto marks
+  (`"`) swallow the rows between them, and any key that's repeated there, with no warning.
 - **Leading zeros don't count in a key made only of the digits 0 to 9,** so 000101 and 101 are one
   key, but P007 isn't P7. A file that has both 007 and 7 repeats a key, and is rejected.
 - **A batch may mix currencies,** in a column named `currency`. If any row has one, every row needs
   a code of three letters. Each currency then has its own total, as in
   `Total JPY: 150000 -> 140000 (-10000)`, and nothing is converted. Amounts are read and shown with
   their currency's decimals, such as none for JPY, two for EUR and three for KWD.
-- **Two mistakes with currencies can't be seen.** A mistyped code, such as EUT, is a currency of its
-  own. And 12.500 KWD is always twelve and a half, even if its sender meant 12500.
+- **Three mistakes with currencies get no warning.** If the column has another name, such as
+  `Currency Code`, or has an invisible character in its name, euros and yen are added into one
+  total. A mistyped code, such as EUT, is a currency of its own. And 12.500 KWD is always twelve and
+  a half, even if its sender meant 12500.
 - **Each revision gets a folder** under reports, whose name ends in `accepted` or `rejected`. It has
   report.txt, a copy of the file in revision.csv, and its checksum in revision.sha256. The last
-  accepted one is the baseline. To retire a batch, remove its files from the drop folder, and then
-  its whole folder of reports.
+  accepted one is the baseline. To retire a batch, stop the differ, and remove the batch's files
+  from the drop folder and its whole folder of reports.
+- **Reports and copies don't keep a revision's permissions.** They get the differ's umask, so under
+  022 everyone can read them. Restrict the folder of reports if that matters.
+- **Stop the differ before you move or remove reports.** If it's comparing a revision just then, it
+  makes the folders again and saves that report alone, and the batch is then held as out of
+  sequence. If it's started with no folder of reports, it makes an empty one, and every batch starts
+  afresh with no warning. A service that restarts by itself would do that after a move.
 - **If the baseline's copy is edited,** its batch gets no more reports, and the log names the batch
   and the folder each minute while a revision waits. Put the right bytes back, such as from the drop
   folder, and the waiting revisions go ahead within a minute. `sha256sum -c revision.sha256` says
@@ -79,6 +96,8 @@ The report is:
 - **It can be stopped at any time,** and catches up when it's started again. It exits with 1 if it
   can't start or can no longer watch the drop folder, or within a minute if either folder is
   removed, moved or replaced. It exits with 2 for a wrong command line.
+- **A restart looks at every file in the drop folder,** and new revisions can wait behind those.
+  That takes about a minute for 9,000 revisions of one batch.
 
 Revisions are held in memory. Comparing two of a million payments each, with five columns, takes a
 few seconds and about 1.9 GB. A file that needs more than the machine has is named in the log, and
