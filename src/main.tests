@@ -333,7 +333,7 @@ test "whenever a unit writes, only a file that it has finished is judged" with s
       half
     })
 
-    at_operation(each(1..=10), () => match mishap {
+    at_operation(each(1..=20), () => match mishap {
       :mode_changes => on_machine(() => file_details.chmod("drop/rent.r1.csv", 0o664))
       :disk_fails => main_host().edit_disk(disk => { disk.failing_calls = [0] })
       :abandoned_at_once => {}
