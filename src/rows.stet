@@ -92,6 +92,8 @@ fn read_csv(text: Str) -> List<Row> {
   spec var records = List<List<Text>>()
   while reader.next() {
     invariant whole[records.size..] == csv.table_of(reader.remaining(), ',')
+
+    // The records so far are the start of the file's, and the reader has the rest.
     invariant csv.has_same_cells(records, whole[..records.size])
     invariant if names.is_empty() {
       filled(records).is_empty() and rows.is_empty()
