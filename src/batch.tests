@@ -1,6 +1,6 @@
 import tasks
 
-fn problems_in(contents: [u8]) -> List<Text> {
+fn reasons_against(contents: [u8]) -> List<Text> {
   _ = read(contents) catch rejection { return rejection.problems.map(problem => problem.message()) }
   []
 }
@@ -17,11 +17,12 @@ test "payments are found by their keys" {
 
 test "a repeated key is rejected, even if the rows are the same or the key has spaces around it" {
   again = each("P1,10", "P1,99", " P1 ,10", "\"P1\",10")
-  expect problems_in("key,amount\nP1,10\nP2,5\n{again}\n") == ["key P1 is repeated, on lines 2, 4"]
+  expect reasons_against("key,amount\nP1,10\nP2,5\n{again}\n")
+    == ["key P1 is repeated, on lines 2, 4"]
 }
 
 test "a number is repeated whatever its leading zeros, and is named as it's first spelled" {
-  expect problems_in("key,amount\n007,1\n0,1\n7,2\n70,1\n 07 ,1\n000,1\n,1\nP7,1\nP07,1\n") == [
+  expect reasons_against("key,amount\n007,1\n0,1\n7,2\n70,1\n 07 ,1\n000,1\n,1\nP7,1\nP07,1\n") == [
     "key 007 is repeated, on lines 2, 4, 6",
     "key 0 is repeated, on lines 3, 7",
     "line 8 has no key",
@@ -34,7 +35,7 @@ test "a baseline may spell one number in two ways, but can't have one spelling t
 }
 
 test "every problem is listed, and the repeated keys come first" {
-  expect problems_in("key,amount\n,1\nA,1.005\nB,1\nA,1\n,2\nB,\nB,1\n") == [
+  expect reasons_against("key,amount\n,1\nA,1.005\nB,1\nA,1\n,2\nB,\nB,1\n") == [
     "key A is repeated, on lines 3, 5",
     "key B is repeated, on lines 4, 7, 8",
     "line 2 has no key",
@@ -47,7 +48,7 @@ test "every problem is listed, and the repeated keys come first" {
 test "a zero byte's line counts every line break, even in a quoted cell" {
   (file, line) =
     each(("key,amount,no\0te\n", 1), ("\r\nkey,amount,note\r\n\r\nA,1,\"x\ny\0\"\r\nB,2,\0\r\n", 5))
-  expect problems_in(file) == ["line {line} has a zero byte, so the file may be damaged"]
+  expect reasons_against(file) == ["line {line} has a zero byte, so the file may be damaged"]
 }
 
 test "a damaged file is read or rejected, and never crashes or hangs" (
@@ -59,14 +60,14 @@ test "a damaged file is read or rejected, and never crashes or hangs" (
   if new_byte is some(byte) { contents[index] = byte } else { contents.truncate(index) }
   _ = tasks.isolated(
     limits: tasks.Limits { cpu: :total(1s), memory: 1 << 28 },
-    () => problems_in(contents),
+    () => reasons_against(contents),
   )
 }
 
 test "a file whose rows can't be read has one problem, with or without its last line break" {
   file = each("key,sum\nA,1", "key,amount,\nA,1,2", "key,amount\nA,\"1", "key,amount\nA,1\nB")
-  expect problems_in(file).size == 1 and problems_in(file) == problems_in("{file}\n")
-  expect problems_in(concat(["key,amount\n", [0xc3]])) == ["the file isn't UTF-8 text"]
+  expect reasons_against(file).size == 1 and reasons_against(file) == reasons_against("{file}\n")
+  expect reasons_against(concat(["key,amount\n", [0xc3]])) == ["the file isn't UTF-8 text"]
 }
 
 type Whole = Int where -2_000_000 <= it <= 2_000_000
@@ -106,20 +107,20 @@ test "only exactly three digits after the point make an exact amount a bad one" 
     []
   }
 
-  expect problems_in("key,amount\nP1,{each("", " ")}{amount}{each("", " ")}\n") == expected
+  expect reasons_against("key,amount\nP1,{each("", " ")}{amount}{each("", " ")}\n") == expected
 }
 
 test "if any row has a currency, every row needs a good one" {
-  expect problems_in("key,amount,currency\nA,1,\nB,1, \n").is_empty()
-  expect problems_in("key,amount, Currency\nA,1, eur\u{a0}\nB,1,XYZ\n").is_empty()
-  expect problems_in("key,amount,currency\nA,1, \nB,1,EUR\n,x, Euro\n") == [
+  expect reasons_against("key,amount,currency\nA,1,\nB,1, \n").is_empty()
+  expect reasons_against("key,amount, Currency\nA,1, eur\u{a0}\nB,1,XYZ\n").is_empty()
+  expect reasons_against("key,amount,currency\nA,1, \nB,1,EUR\n,x, Euro\n") == [
     `line 2 has "" where a currency such as EUR belongs`,
     "line 4 has no key",
     `line 4 has "x" where an amount such as 1250.00 belongs`,
     `line 4 has "Euro" where a currency such as EUR belongs`,
   ]
 
-  expect problems_in("key,amount,currency\nA,1,€\nB,1,\n") == [
+  expect reasons_against("key,amount,currency\nA,1,€\nB,1,\n") == [
     `line 2 has "€" where a currency such as EUR belongs`,
     `line 3 has "" where a currency such as EUR belongs`,
   ]
@@ -137,11 +138,11 @@ test "an amount may have extra zeros, but no more decimals than its currency" {
     ("kwd", "1250.000", "5 5.5 5.000 5.001 5.0010", "5.0001 92233720368547758.071"),
   )
   for amount in good.words() {
-    expect problems_in("key,amount,currency\nA,{amount},{code}\n").is_empty()
+    expect reasons_against("key,amount,currency\nA,{amount},{code}\n").is_empty()
   }
 
   for amount in bad.words() {
-    expect problems_in("key,amount,currency\nA,{amount},{code}\n")
+    expect reasons_against("key,amount,currency\nA,{amount},{code}\n")
       == ["line 2 has \"{amount}\" where an amount such as {example} belongs"]
   }
 }

@@ -1,18 +1,12 @@
 import file_details
 import io
 import system { FakeDisk, FakeLog }
-
-with Fs, Disk, FileInfo, FileControl = FakeDisk.new(), Log = FakeLog.new()
-
-fn send_file(file: Str, contents: Str) {
-  name = FileName.parse(file) else panic("the test's name is valid")
-  handle(Archive { top: "out" }, name, contents)
+import ./intake_helpers {
+  comparison_in, cut_off, entries, plant_old_entry, problems_in, report_in, send, send_file,
+  send_with_currencies,
 }
 
-fn send(file: Str, rows: Str) { send_file(file, "key,amount\n{rows}") }
-
-fn entries() -> Text { io.list_names("out/rent").join(" ") }
-fn report_in(folder: Str) -> Text { io.read_text("out/rent/{folder}/report.txt") }
+with Fs, Disk, FileInfo, FileControl = FakeDisk.new(), Log = FakeLog.new()
 
 test "a rejected revision is logged, and the next is compared with the last accepted one" {
   send("rent.r1.csv", "A,1\nB,2\n")
@@ -117,12 +111,6 @@ test "a folder that can't be looked into isn't taken for one with no copy" {
   expect send("rent.r2.csv", "A,2\n") fails io.Error { reason: :denied, .. }
 }
 
-fn problems_in(folder: Str) -> List<Text> {
-  report_in(folder).lines()[4..].map(line => line.trim())
-}
-
-const cut_off = "the file doesn't end with a line break, so it may be cut off"
-
 test "an upload that breaks off is rejected, and doesn't hide the next revision's change" {
   send_file("rent.r1.csv", "key,iban,amount\nP1,DE11,100\nP2,DE22,2500\nP3,DE33,70\n")
   send_file("rent.r2.csv", "key,iban,amount\nP1,DE11,100\nP2,DE22,25")
@@ -169,13 +157,6 @@ test "a header needs a line break too, CR LF is one, and invalid CSV keeps its o
   expect problems_in("0002-r2-rejected") == [
     "the file isn't valid CSV: a row has a different number of cells than the header, on line 3",
   ]
-}
-
-// Saves an entry as the first version of the differ did.
-fn plant_old_entry(folder: Str, contents: Str) {
-  io.make_folders("out/rent/{folder}")
-  io.save("out/rent/{folder}/revision.csv", contents)
-  io.save("out/rent/{folder}/report.txt", "")
 }
 
 test "an old baseline with 12.500 and no last line break is read as it was then" {
@@ -307,11 +288,6 @@ test "an amount with three digits after its point is rejected, and one with four
 
   expect report_in("0002-r2-accepted").contains("Total: 0.00 -> 112.50 (+112.50)")
 }
-
-fn send_with_currencies(file: Str, rows: Str) { send_file(file, "key,amount,currency\n{rows}") }
-
-// Returns an accepted revision's report, below its first two lines and the blank one.
-fn comparison_in(folder: Str) -> Text { report_in(folder).lines()[3..].join("\n") }
 
 test "a batch can start to give currencies, and stop again" {
   send("rent.r1.csv", "P1,100\n")

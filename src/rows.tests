@@ -62,7 +62,7 @@ test "an invisible character that a key would keep isn't a space" {
   expect read("key,amount\n\u{200b},\n") == [Row { line: 2, key: "\u{200b}", amount: "" }]
 }
 
-// The rest of this file draws a sheet, writes it as CSV without the library, and reads it back.
+// The rest of this file draws a CSV file, writes it without the library, and reads it back.
 table Column | header: Str            | read_as: Str {
   key        | "key"                  | "key"
   amount     | "amount"               | "amount"
@@ -93,7 +93,7 @@ type Blanks = List<Blank> where it.size <= 2
 data Line { blanks_above: Blanks, cells: [Cell; 6], ends_in_crlf: Bool }
 type Lines = List<Line> where it.size <= 6
 
-data Sheet {
+data CsvFile {
   has_byte_order_mark: Bool,
   blanks_above: Blanks,
   headings: [Heading; 8],
@@ -129,13 +129,13 @@ fn without_spaces_around(value: Str) -> Text {
   chars[first..last + 1].map(char => "{char}").join("")
 }
 
-fn Sheet.columns(self) -> List<Column> {
+fn CsvFile.columns(self) -> List<Column> {
   Column.all
     .filter(column => column is :key | :amount or not @headings[Int(column)].is_left_out)
     .sorted_by(column => @headings[Int(column)].rank)
 }
 
-fn Sheet.header(self) -> Text {
+fn CsvFile.header(self) -> Text {
   @columns()
     .map(column => {
       heading = @headings[Int(column)]
@@ -145,7 +145,7 @@ fn Sheet.header(self) -> Text {
     .join(",")
 }
 
-fn Sheet.blank_rows(self, blanks: [Blank], line_break: Str) -> Text {
+fn CsvFile.blank_rows(self, blanks: [Blank], line_break: Str) -> Text {
   commas = ",".repeat(@columns().size - 1)
   blanks
     .map(blank => match blank {
@@ -157,7 +157,7 @@ fn Sheet.blank_rows(self, blanks: [Blank], line_break: Str) -> Text {
 }
 
 // Returns the file, and the rows that it stands for.
-fn Sheet.file_and_rows(self) -> (Text, List<Row>) {
+fn CsvFile.text_and_rows(self) -> (Text, List<Row>) {
   var file = if @has_byte_order_mark { "\u{feff}" } else { "" }, rows = List<Row>()
   file.add("{@blank_rows(@blanks_above, "\n")}{@header()}")
   for line in @lines {
@@ -188,7 +188,7 @@ fn Sheet.file_and_rows(self) -> (Text, List<Row>) {
   (file, rows)
 }
 
-test "every row and cell that was sent arrives under its key and its column" (sheet: Sheet) {
-  (file, rows) = sheet.file_and_rows()
+test "every row and cell that was sent arrives under its key and its column" (drawn: CsvFile) {
+  (file, rows) = drawn.text_and_rows()
   expect read(file) == rows
 }
