@@ -1,9 +1,5 @@
 import tasks
-
-fn reasons_against(contents: [u8]) -> List<Text> {
-  _ = read(contents) catch rejection { return rejection.problems.map(problem => problem.message()) }
-  []
-}
+import ./verdict { reasons_against }
 
 test "payments are found by their keys" {
   payments = read("key,amount,payee\nP2,10,Acme\np2,-0.5,\n")
@@ -70,83 +66,7 @@ test "a file whose rows can't be read has one problem, with or without its last 
   expect reasons_against(concat(["key,amount\n", [0xc3]])) == ["the file isn't UTF-8 text"]
 }
 
-type Whole = Int where -2_000_000 <= it <= 2_000_000
-type Hundredths = Int where 0 <= it <= 99
-
-table Notation  | between_groups: Str | point: Str {
-  plain         | ""                  | "."
-  decimal_comma | ""                  | ","
-  english       | ","                 | "."
-  german        | "."                 | ","
-  french        | " "                 | ","
-  swiss         | "'"                 | "."
-}
-
-test "however a unit groups its digits, an amount is read as it was meant or is rejected" (
-  notation: Notation,
-  whole: Whole,
-  hundredths: Hundredths?,
-) {
-  // Round amounts are the likeliest to be misread.
-  for step in [1, 10, 1000] {
-    rounded = whole / step * step
-    var written = rounded.with_commas().replace(",", notation.between_groups)
-    if hundredths is some(digits) { written.add("{notation.point}{digits.zero_pad(2)}") }
-    meant = rounded * 1000 + (hundredths else 0) * (if rounded < 0 { -10 } else { 10 })
-    found: i128? = read("key,amount\nP1,\"{written}\"\n")["P1"].money.amount catch _ { none }
-    expect found == i128(meant) or (found is none and notation != :plain)
-  }
-}
-
-test "only exactly three digits after the point make an exact amount a bad one" {
-  (whole, zeros) = (each("", "0", "12", "-12", "+1234"), each(1..=6))
-  amount = "{whole}.{"0".repeat(zeros)}"
-  expected: List<Text> = if zeros == 3 {
-    ["line 2 has \"{amount}\" where an amount such as 1250.00 belongs"]
-  } else {
-    []
-  }
-
-  expect reasons_against("key,amount\nP1,{each("", " ")}{amount}{each("", " ")}\n") == expected
-}
-
-test "if any row has a currency, every row needs a good one" {
-  expect reasons_against("key,amount,currency\nA,1,\nB,1, \n").is_empty()
-  expect reasons_against("key,amount, Currency\nA,1, eur\u{a0}\nB,1,XYZ\n").is_empty()
-  expect reasons_against("key,amount,currency\nA,1, \nB,1,EUR\n,x, Euro\n") == [
-    `line 2 has "" where a currency such as EUR belongs`,
-    "line 4 has no key",
-    `line 4 has "x" where an amount such as 1250.00 belongs`,
-    `line 4 has "Euro" where a currency such as EUR belongs`,
-  ]
-
-  expect reasons_against("key,amount,currency\nA,1,€\nB,1,\n") == [
-    `line 2 has "€" where a currency such as EUR belongs`,
-    `line 3 has "" where a currency such as EUR belongs`,
-  ]
-}
-
 test "a baseline isn't refused for its currencies" {
   payments = read("key,amount,currency\nA,1, Euro\nB,1,\nC,1,usd\n", :lenient)
   expect payments.map((_, held) => held.money.currency.shown()) == [`"Euro"`, "???", "USD"]
-}
-
-test "an amount may have extra zeros, but no more decimals than its currency" {
-  (code, example, good, bad) = each(
-    ("JPY", "1250", "5 5. 5.0 5.00 5.0000 92233720368547758", "5.5 5.01 5.000 92233720368547759"),
-    ("EUR", "1250.00", "5 5.5 5.01 5.0100", "5.010 5.001 5.0010"),
-    ("kwd", "1250.000", "5 5.5 5.000 5.001 5.0010", "5.0001 92233720368547758.071"),
-  )
-  for amount in good.words() {
-    expect reasons_against("key,amount,currency\nA,{amount},{code}\n").is_empty()
-  }
-
-  for amount in bad.words() {
-    expect reasons_against("key,amount,currency\nA,{amount},{code}\n")
-      == ["line 2 has \"{amount}\" where an amount such as {example} belongs"]
-  }
-}
-
-test "with no currency, a fraction of a cent is refused, even in a baseline" {
-  expect read("key,amount\nA,{each("1.005", "1.0050")}\n", each(Rules.all)) fails _
 }

@@ -1,5 +1,5 @@
-// Helpers for the tests that hand revisions straight to the intake, with no watcher. They need a
-// fake disk and log, and read the reports of the batch named rent.
+// Helpers for tests that are `with intake`, which hand revisions straight to the intake, with no
+// watcher. The reports that they read are those of the batch named rent.
 import io
 import ./archive { Archive }
 import ./intake

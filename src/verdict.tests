@@ -1,6 +1,12 @@
 import ./model { Sheet }
 import ./revision { Revision }
 
+// Returns every reason that a batch's first revision is rejected for, or none if it's accepted.
+pub fn reasons_against(contents: [u8]) -> List<Text> {
+  :rejected(rejected) = judge(1, contents, none) else return []
+  rejected.problems.map(problem => problem.message())
+}
+
 // Returns the report on a revision of a batch whose baseline is revision 2.
 fn report_on(number: Int, contents: Str) -> Text {
   entry = Entry { position: 1, revision: Revision { number: 2, label: "r2" }, outcome: :accepted }
