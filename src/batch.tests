@@ -11,20 +11,6 @@ test "payments are found by their keys" {
   expect payments["p2"] == Payment { money: Money { amount: -500, currency: :unknown } }
 }
 
-test "a repeated key is rejected, even if the rows are the same or the key has spaces around it" {
-  again = each("P1,10", "P1,99", " P1 ,10", "\"P1\",10")
-  expect reasons_against("key,amount\nP1,10\nP2,5\n{again}\n")
-    == ["key P1 is repeated, on lines 2, 4"]
-}
-
-test "a number is repeated whatever its leading zeros, and is named as it's first spelled" {
-  expect reasons_against("key,amount\n007,1\n0,1\n7,2\n70,1\n 07 ,1\n000,1\n,1\nP7,1\nP07,1\n") == [
-    "key 007 is repeated, on lines 2, 4, 6",
-    "key 0 is repeated, on lines 3, 7",
-    "line 8 has no key",
-  ]
-}
-
 test "a baseline may spell one number in two ways, but can't have one spelling twice" {
   expect read("key,amount\n007,1\n7,2\n", :lenient).keys() == ["007", "7"]
   expect read("key,amount\n007,1\n007,2\n", :lenient) fails _

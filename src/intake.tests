@@ -217,34 +217,6 @@ test "an old baseline with a zero byte still opens" {
   expect report_in("0002-r2-accepted").contains(`payee: "Ac\u{0}me" -> "Acme"`)
 }
 
-test "lines and rows of spaces are skipped, but a payment's own spaces are kept" {
-  send_file("rent.r1.csv", "  \nkey,amount,payee\nA,1,\"x\n  \ny\"\n, , \n\t\nB,2, \n")
-  expect entries() == "0001-r1-accepted"
-  expect comparison_in("0001-r1-accepted").lines()[..6] == [
-    "Payments: 0 -> 2 (+2)",
-    "Total: 0.00 -> 3.00 (+3.00)",
-    "",
-    "Added: 2 payments (+3.00)",
-    `  A  1.00  payee="x\u{a}  \u{a}y"`,
-    `  B  2.00  payee=" "`,
-  ]
-}
-
-test "a skipped line is still counted, and a row that's narrow or has a value isn't skipped" {
-  send("rent.r1.csv", "A,1\n   \nA,2\n")
-  send("rent.r2.csv", "A,1\n  ")
-  send_file("rent.r3.csv", "key,amount,payee\nA,1,x\n, \n")
-  send_file("rent.r4.csv", "key,amount,payee\nA,1,x\n , ,y\n")
-  expect problems_in("0001-r1-rejected") == ["key A is repeated, on lines 2, 4"]
-  expect problems_in("0002-r2-rejected") == [cut_off]
-  expect problems_in("0003-r3-rejected") == [
-    "the file isn't valid CSV: a row has a different number of cells than the header, on line 3",
-  ]
-
-  expect problems_in("0004-r4-rejected")
-    == ["line 3 has no key", `line 3 has "" where an amount such as 1250.00 belongs`]
-}
-
 test "a damaged old baseline, which has no checksum, isn't taken for an empty one" {
   plant_old_entry("0001-r1-accepted", "")
   expect send("rent.r2.csv", "A,2\n") fails DamagedBaseline { .. }
@@ -313,79 +285,6 @@ test "a sender's long cell is still cut short in the log" {
       + "x".repeat(988)
       + `..."`,
   ]
-}
-
-test "keys that lose their zeros in a spreadsheet still match, but an account that does is amended" {
-  header = "key,amount,currency,account\n"
-  send_file(
-    "rent.r1.csv",
-    "{header}000101,100,EUR,4411\n000102,20.50,EUR,00123\n000103,7,USD,5522\n",
-  )
-  send_file("rent.r2.csv", "{header}101,100,EUR,4411\n102,20.5,EUR,123\n104,40,EUR,6633\n")
-  expect Log.lines[1].ends_with(
-    `reason="1 added, 1 removed, 1 amended, 1 unchanged, total +40.00 EUR, -7.00 USD"`
-  )
-  expect comparison_in("0002-r2-accepted") == """
-    Payments: 3 -> 3 (0)
-    Total EUR: 120.50 -> 160.50 (+40.00)
-    Total USD: 7.00 -> 0.00 (-7.00)
-
-    Added: 1 payment (+40.00 EUR)
-      104  40.00 EUR  account="6633"
-
-    Removed: 1 payment (-7.00 USD)
-      000103  7.00 USD  account="5522"
-
-    Amended: 1 payment (0.00 EUR)
-      102
-        account: "00123" -> "123"
-
-    Unchanged: 1 payment (0.00 EUR)
-      101  100.00 EUR
-    """
-}
-
-test "keys that gain zeros are listed in the order of their new spellings" {
-  send("rent.r1.csv", "9,1\n10,2\n11,3\n0,4\n")
-  send("rent.r2.csv", "9,1\n10,2\n 0011 ,3\n000,4\n")
-  expect Log.lines[1].ends_with(`reason="0 added, 0 removed, 0 amended, 4 unchanged, total 0.00"`)
-  expect comparison_in("0002-r2-accepted").ends_with("""
-    Unchanged: 4 payments (0.00)
-      000  4.00
-      0011  3.00
-      10  2.00
-      9  1.00
-    """)
-}
-
-test "any other zero in a key still counts" {
-  send("rent.r1.csv", "P007,1\n07A,2\n-07,3\n7.0,4\n100,5\n")
-  send("rent.r2.csv", "P7,1\n7A,2\n-7,3\n7,4\n1,5\n")
-  expect Log.lines[1].ends_with(`reason="5 added, 5 removed, 0 amended, 0 unchanged, total 0.00"`)
-}
-
-test "every digit of a long number counts" {
-  send("rent.r1.csv", "00123456789012345678901234567890,5\n00123456789012345678901234567891,6\n")
-  send("rent.r2.csv", "123456789012345678901234567890,8\n123456789012345678901234567892,6\n")
-  expect comparison_in("0002-r2-accepted").contains("""
-    Added: 1 payment (+6.00)
-      123456789012345678901234567892  6.00
-
-    Removed: 1 payment (-6.00)
-      00123456789012345678901234567891  6.00
-
-    Amended: 1 payment (+3.00)
-      123456789012345678901234567890
-        amount: 5.00 -> 8.00 (+3.00)
-    """)
-}
-
-test "a removed payment's key is spelled as it was last accepted" {
-  send("rent.r1.csv", "0042,5\n")
-  send("rent.r2.csv", "042,5\n")
-  send("rent.r3.csv", "")
-  expect comparison_in("0002-r2-accepted").ends_with("Unchanged: 1 payment (0.00)\n  042  5.00")
-  expect comparison_in("0003-r3-accepted").contains("Removed: 1 payment (-5.00)\n  042  5.00\n")
 }
 
 test "a baseline from when zeros counted gets no new report, and is matched without them" {

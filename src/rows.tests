@@ -1,3 +1,7 @@
+// How a file's header and rows are read, and which rows are skipped as blank.
+import ./intake
+import ./intake_helpers { comparison_in, cut_off, entries, problems_in, send, send_file }
+
 fn why_rejected(contents: [u8]) -> Text {
   _ = read(contents) catch rejection { return rejection.problems[0].message() }
   "accepted"
@@ -60,6 +64,35 @@ test "a row of spaces has to be as wide as the header, like a row of empty cells
 
 test "an invisible character that a key would keep isn't a space" {
   expect read("key,amount\n\u{200b},\n") == [Row { line: 2, key: "\u{200b}", amount: "" }]
+}
+
+test "lines and rows of spaces are skipped, but a payment's own spaces are kept" with intake {
+  send_file("rent.r1.csv", "  \nkey,amount,payee\nA,1,\"x\n  \ny\"\n, , \n\t\nB,2, \n")
+  expect entries() == "0001-r1-accepted"
+  expect comparison_in("0001-r1-accepted").lines()[..6] == [
+    "Payments: 0 -> 2 (+2)",
+    "Total: 0.00 -> 3.00 (+3.00)",
+    "",
+    "Added: 2 payments (+3.00)",
+    `  A  1.00  payee="x\u{a}  \u{a}y"`,
+    `  B  2.00  payee=" "`,
+  ]
+}
+
+test "a skipped line is still counted, and a row that's narrow or has a value isn't skipped"
+    with intake {
+  send("rent.r1.csv", "A,1\n   \nA,2\n")
+  send("rent.r2.csv", "A,1\n  ")
+  send_file("rent.r3.csv", "key,amount,payee\nA,1,x\n, \n")
+  send_file("rent.r4.csv", "key,amount,payee\nA,1,x\n , ,y\n")
+  expect problems_in("0001-r1-rejected") == ["key A is repeated, on lines 2, 4"]
+  expect problems_in("0002-r2-rejected") == [cut_off]
+  expect problems_in("0003-r3-rejected") == [
+    "the file isn't valid CSV: a row has a different number of cells than the header, on line 3",
+  ]
+
+  expect problems_in("0004-r4-rejected")
+    == ["line 3 has no key", `line 3 has "" where an amount such as 1250.00 belongs`]
 }
 
 // The rest of this file draws a CSV file, writes it without the library, and reads it back.
