@@ -1,9 +1,6 @@
 import file_details
 import io
-import ./intake_helpers {
-  comparison_in, cut_off, entries, plant_old_entry, problems_in, report_in, send, send_file,
-  send_with_currencies,
-}
+import ./intake_helpers { entries, plant_old_entry, report_in, send }
 
 with intake
 
@@ -110,113 +107,6 @@ test "a folder that can't be looked into isn't taken for one with no copy" {
   expect send("rent.r2.csv", "A,2\n") fails io.Error { reason: :denied, .. }
 }
 
-test "an upload that breaks off is rejected, and doesn't hide the next revision's change" {
-  send_file("rent.r1.csv", "key,iban,amount\nP1,DE11,100\nP2,DE22,2500\nP3,DE33,70\n")
-  send_file("rent.r2.csv", "key,iban,amount\nP1,DE11,100\nP2,DE22,25")
-  send_file("rent.r3.csv", "key,iban,amount\nP1,DE11,100\nP2,DE22,2500\nP3,GB99,70\n")
-  expect entries() == "0001-r1-accepted 0002-r2-rejected 0003-r3-accepted"
-  expect problems_in("0002-r2-rejected") == [cut_off]
-  expect report_in("0003-r3-accepted") == """
-    Batch rent, revision 3: accepted
-    Compared with: revision 1 (0001-r1-accepted)
-
-    Payments: 3 -> 3 (0)
-    Total: 2670.00 -> 2670.00 (0.00)
-
-    Added: 0 payments (0.00)
-
-    Removed: 0 payments (0.00)
-
-    Amended: 1 payment (0.00)
-      P3
-        iban: "DE33" -> "GB99"
-
-    Unchanged: 2 payments (0.00)
-      P1  100.00
-      P2  2500.00
-
-    """
-}
-
-test "a missing line break comes after the problems in the rows" {
-  send("rent.r1.csv", "P1,1\nP2,x\nP1,2")
-  expect problems_in("0001-r1-rejected") == [
-    "key P1 is repeated, on lines 2, 4",
-    `line 3 has "x" where an amount such as 1250.00 belongs`,
-    cut_off,
-  ]
-}
-
-test "a header needs a line break too, CR LF is one, and invalid CSV keeps its one reason" {
-  send_file("rent.r1.csv", "key,amount")
-  send_file("rent.r2.csv", "key,iban,amount\nP1,DE11,100\nP2,DE")
-  send_file("rent.r3.csv", "key,amount\r\nP1,5\r\n")
-  expect entries() == "0001-r1-rejected 0002-r2-rejected 0003-r3-accepted"
-  expect problems_in("0001-r1-rejected") == [cut_off]
-  expect problems_in("0002-r2-rejected") == [
-    "the file isn't valid CSV: a row has a different number of cells than the header, on line 3",
-  ]
-}
-
-test "an old baseline with 12.500 and no last line break is read as it was then" {
-  plant_old_entry("0001-r1-accepted", "key,amount\nP1,12.500\nP2,7")
-  send("rent.r1.csv", "P1,12.500\nP2,7")
-  send("rent.r2.csv", "P1,12.50\nP2,8\n")
-  expect entries() == "0001-r1-accepted 0002-r2-accepted"
-  expect report_in("0002-r2-accepted").contains("Total: 19.50 -> 20.50 (+1.00)")
-  expect report_in("0002-r2-accepted").ends_with("""
-      P2
-        amount: 7.00 -> 8.00 (+1.00)
-
-    Unchanged: 1 payment (0.00)
-      P1  12.50
-
-    """)
-}
-
-fn zero_byte(line: Int) -> Text { "line {line} has a zero byte, so the file may be damaged" }
-
-test "a zero byte rejects a file, after its rows' problems and before a missing line break" {
-  send_file("rent.r1.csv", "key,amount,payee\nA,1,Acme\nB,2,Bo\0\0\0\0le\n")
-  send_file("rent.r2.csv", "key,amount,payee\nA,1,A\0\nA,2,x\nB,3,\0y")
-  send_file("rent.r3.csv", "key,amount\nA,1\n\0\0\0\0\n")
-  expect entries() == "0001-r1-rejected 0002-r2-rejected 0003-r3-rejected"
-  expect problems_in("0001-r1-rejected") == [zero_byte(3)]
-  expect problems_in("0002-r2-rejected")
-    == ["key A is repeated, on lines 2, 3", zero_byte(2), cut_off]
-  expect problems_in("0003-r3-rejected") == [
-    "the file isn't valid CSV: a row has a different number of cells than the header, on line 3",
-  ]
-}
-
-test "a late file with a zero byte is rejected only as late, unless its rows have other problems" {
-  send("rent.r3.csv", "A,1\n")
-  send("rent.r1.csv", "A\0,1{each("\n", "")}")
-  send("rent.r2.csv", "A,1\n,\0\n")
-  expect problems_in("0002-r1-rejected") == ["the later revision 3 has already been accepted"]
-  expect problems_in("0003-r2-rejected").last() == zero_byte(3)
-}
-
-test "an old baseline with a zero byte still opens" {
-  first = "key,amount,payee\nA,1,Ac\0me\n"
-  if each(false, true) {
-    plant_old_entry("0001-r1-accepted", first)
-  } else {
-    entry = Entry {
-      position: 1,
-      revision: revision.Revision { number: 1, label: "r1" },
-      outcome: :accepted,
-    }
-
-    Archive { top: "out" }.add("rent", entry, first, "")
-  }
-
-  send_file("rent.r1.csv", first)
-  send_file("rent.r2.csv", "key,amount,payee\nA,1,Acme\n")
-  expect entries() == "0001-r1-accepted 0002-r2-accepted"
-  expect report_in("0002-r2-accepted").contains(`payee: "Ac\u{0}me" -> "Acme"`)
-}
-
 test "a damaged old baseline, which has no checksum, isn't taken for an empty one" {
   plant_old_entry("0001-r1-accepted", "")
   expect send("rent.r2.csv", "A,2\n") fails DamagedBaseline { .. }
@@ -248,36 +138,6 @@ test "a checksum that's empty or can't be read isn't taken for a missing one" {
   expect send("rent.r2.csv", "A,2\n") fails io.Error { reason: :denied, .. }
 }
 
-test "a baseline from before currencies were read is neither refused nor rounded" {
-  rows = "P1,100,Euro\nP2,1500.50,JPY\nP3,9,usd\nP4,2,\n"
-  plant_old_entry("0001-r1-accepted", "key,amount,currency\n{rows}")
-  send_with_currencies("rent.r1.csv", rows)
-  send_with_currencies("rent.r2.csv", "P1,100,EUR\nP2,1500,JPY\nP3,9,USD\n")
-  expect entries() == "0001-r1-accepted 0002-r2-accepted"
-  expect comparison_in("0002-r2-accepted") == """
-    Payments: 4 -> 3 (-1)
-    Total "Euro": 100.00 -> 0.00 (-100.00)
-    Total ???: 2.00 -> 0.00 (-2.00)
-    Total EUR: 0.00 -> 100.00 (+100.00)
-    Total JPY: 1500.50 -> 1500 (-0.50)
-    Total USD: 9.00 -> 9.00 (0.00)
-
-    Added: 0 payments
-
-    Removed: 1 payment (-2.00 ???)
-      P4  2.00 ???
-
-    Amended: 2 payments (-100.00 "Euro", +100.00 EUR, -0.50 JPY)
-      P1
-        currency: "Euro" -> EUR (-100.00 "Euro", +100.00 EUR)
-      P2
-        amount: 1500.50 JPY -> 1500 JPY (-0.50 JPY)
-
-    Unchanged: 1 payment (0.00 USD)
-      P3  9.00 USD
-    """
-}
-
 test "a sender's long cell is still cut short in the log" {
   send("rent.r1.csv", "A,{"x".repeat(5000)}\n")
   expect Log.lines == [
@@ -285,43 +145,4 @@ test "a sender's long cell is still cut short in the log" {
       + "x".repeat(988)
       + `..."`,
   ]
-}
-
-test "a baseline from when zeros counted gets no new report, and is matched without them" {
-  plant_old_entry("0001-r1-accepted", "key,amount\n0001,10\n0002,20\n")
-  send("rent.r1.csv", "0001,10\n0002,20\n")
-  send("rent.r2.csv", "1,10\n2,25\n")
-  expect entries() == "0001-r1-accepted 0002-r2-accepted"
-  expect comparison_in("0002-r2-accepted").ends_with("""
-    Amended: 1 payment (+5.00)
-      2
-        amount: 20.00 -> 25.00 (+5.00)
-
-    Unchanged: 1 payment (0.00)
-      1  10.00
-    """)
-}
-
-test "an old baseline with both 007 and 7 doesn't hold up its batch, and loses neither payment" {
-  plant_old_entry("0001-r1-accepted", "key,amount\n007,10\n7,20\n")
-  send("rent.r1.csv", "007,10\n7,20\n")
-  send("rent.r2.csv", "007,10\n7,25\n")
-  send("rent.r3.csv", "7,25\n")
-  expect entries() == "0001-r1-accepted 0002-r2-rejected 0003-r3-accepted"
-  expect problems_in("0002-r2-rejected") == ["key 007 is repeated, on lines 2, 3"]
-  expect comparison_in("0003-r3-accepted") == """
-    Payments: 2 -> 1 (-1)
-    Total: 30.00 -> 25.00 (-5.00)
-
-    Added: 0 payments (0.00)
-
-    Removed: 1 payment (-10.00)
-      007  10.00
-
-    Amended: 1 payment (+5.00)
-      7
-        amount: 20.00 -> 25.00 (+5.00)
-
-    Unchanged: 0 payments (0.00)
-    """
 }

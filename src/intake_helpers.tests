@@ -15,13 +15,6 @@ pub fn send(file: Str, rows: Str) { send_file(file, "key,amount\n{rows}") }
 
 pub fn send_with_currencies(file: Str, rows: Str) { send_file(file, "key,amount,currency\n{rows}") }
 
-// Saves an entry as the first version of the differ did.
-pub fn plant_old_entry(folder: Str, contents: Str) {
-  io.make_folders("out/rent/{folder}")
-  io.save("out/rent/{folder}/revision.csv", contents)
-  io.save("out/rent/{folder}/report.txt", "")
-}
-
 pub fn entries() -> Text { io.list_names("out/rent").join(" ") }
 
 pub fn report_in(folder: Str) -> Text { io.read_text("out/rent/{folder}/report.txt") }
@@ -35,3 +28,10 @@ pub fn problems_in(folder: Str) -> List<Text> {
 pub fn comparison_in(folder: Str) -> Text { report_in(folder).lines()[3..].join("\n") }
 
 pub const cut_off = "the file doesn't end with a line break, so it may be cut off"
+
+// Saves an entry as the first version of the differ did.
+pub fn plant_old_entry(folder: Str, contents: Str) {
+  io.make_folders("out/rent/{folder}")
+  io.save("out/rent/{folder}/revision.csv", contents)
+  io.save("out/rent/{folder}/report.txt", "")
+}

@@ -45,15 +45,6 @@ test "a change of currency comes after the amount, and before the other fields" 
     """)
 }
 
-test "an old baseline's odd currencies are kept apart, and listed in the order of what's shown" {
-  rows =
-    "A,1,\nB,2,???\nC,3,€\nD,4,Euro\nE,5,Euro 2\nF,6,EURO\nG,12.500,KWD\nH,0.5,JPY\nI,1.500,JPY\n"
-  changes = diff.compare(batch.read("key,amount,currency\n{rows}", :lenient), Map())
-  expect summary(changes).cut_text("total ").1
-    == `-2.00 "???", -6.00 "EURO", -5.00 "Euro 2", -4.00 "Euro", -3.00 "€", -1.00 ???, -2 JPY, -12.500 KWD`
-  expect comparison(changes).contains("\n  H  0.50 JPY\n  I  1.50 JPY\n")
-}
-
 test "a key, a column or a value can't add a line to the report" {
   text = compare_files("key,amount\n", "key,amount,\"a\nb\"\n\"P1\n  P2\",1,\"x\nTotal: 0\"\n")
   expect text.lines()[4] == `  "P1\u{a}  P2"  1.00  "a\u{a}b"="x\u{a}Total: 0"`

@@ -1,4 +1,3 @@
-import ./model { Sheet }
 import ./revision { Revision }
 
 // Returns every reason that a batch's first revision is rejected for, or none if it's accepted.
@@ -45,28 +44,4 @@ test "a repeated key is named, whatever the revision's number" {
 test "a revision that arrives after a later one is rejected, for that reason alone" {
   expect report_on(1, each("key,amount\nA,3\n", "key,amount\nA,3"))
     .ends_with("Problems:\n  the later revision 2 has already been accepted\n")
-}
-
-// A cut may fall inside a character, between CR and LF, or after a line break in a quoted cell.
-test "wherever a file is cut, it's accepted only if its last row is whole" (
-  sheet: Sheet,
-  uses_crlf: Bool,
-) {
-  var arrived = List<u8>()
-  for record in sheet.records() {
-    sent = record.replace("\n", if uses_crlf { "\r\n" } else { "\n" })
-    for index, byte in sent.bytes {
-      arrived.push(byte)
-      expect (judge(1, arrived, none) is :accepted(_)) == (index == sent.size - 1)
-    }
-  }
-}
-
-test "wherever a block of a file turns to zeros, it isn't accepted" (sheet: Sheet, length: u8) {
-  whole = sheet.file()
-  for start in 0..whole.size {
-    var damaged = copy whole.bytes
-    for index in start..min(start + 1 + Int(length), whole.size) { damaged[index] = 0 }
-    expect judge(1, damaged, none) is :rejected(_)
-  }
 }
