@@ -4,26 +4,13 @@ import io
 import sim
 import tasks
 import server/scenarios {
-  CommandResult, HostProcess, main_host, power_loss, read_file, remove_file, run_command,
-  set_disk_fault, start_command, wait, write_file,
+  CommandResult, main_host, power_loss, read_file, remove_file, run_command, set_disk_fault,
+  start_command, wait, write_file,
 }
-import ./model { Edit, Key, Sheet, Slot }
-import ./model_folders { Batch, Damage, Flaw, Folders, Mark, Revision }
-
-fn with_drop_folder(scene: fn()) {
-  scenarios.run(main, autostart: false, files: [("drop/.keep", "")], scene)
+import ./scene_helpers {
+  at_operation, drop_rows, on_machine, rename, saved_reports, start_differ, stop, total_in,
+  with_drop_folder,
 }
-
-fn start_differ() -> HostProcess {
-  differ = start_command("drop out")
-  wait(1s)
-  differ
-}
-
-fn send(file: Str, rows: Str) { write_file("drop/{file}", "key,amount\n{rows}") }
-
-// Returns the line with the total from an accepted revision's report.
-fn total_in(folder: Str) -> Text? { (try read_file("out/{folder}/report.txt")).lines()[4] }
 
 test "each revision is reported as it lands" with scenarios {
   with_drop_folder(() => {
@@ -33,7 +20,7 @@ test "each revision is reported as it lands" with scenarios {
       ("rent.r2.csv", "A,7\nA,8\n"),
       ("rent.r3.csv", "A,3\n"),
     ] {
-      send(file, rows)
+      drop_rows(file, rows)
       wait(3s)
     }
 
@@ -45,14 +32,14 @@ test "each revision is reported as it lands" with scenarios {
 
 test "a restart catches up, in order, and repeats nothing" with scenarios {
   with_drop_folder(() => {
-    send("rent.r1.csv", "A,1\n")
+    drop_rows("rent.r1.csv", "A,1\n")
     first = start_differ()
     wait(3s)
     first.signal(:term)
     expect first.wait_for_exit(1s) == 143
 
-    send("rent.r10.csv", "A,10\n")
-    send("rent.r9.csv", "A,9\n")
+    drop_rows("rent.r10.csv", "A,10\n")
+    drop_rows("rent.r9.csv", "A,9\n")
     second = start_differ()
     wait(3s)
     expect total_in("rent/0002-r9-accepted") == "Total: 1.00 -> 9.00 (+8.00)"
@@ -63,9 +50,9 @@ test "a restart catches up, in order, and repeats nothing" with scenarios {
 
 test "a file that isn't a revision gets a warning, unless it's hidden" with scenarios {
   with_drop_folder(() => {
-    send("early.csv", "A,1\n")
+    drop_rows("early.csv", "A,1\n")
     differ = start_differ()
-    for file in ["late.csv", ".rent.r1.csv"] { send(file, "A,1\n") }
+    for file in ["late.csv", ".rent.r1.csv"] { drop_rows(file, "A,1\n") }
     write_file("drop/rent.r1.csv", "")
     wait(3s)
     expect differ.stderr().lines().filter(line => line.starts_with("warn")) == [
@@ -126,7 +113,7 @@ test "units that send at the same time each get their own reports, in order" wit
     _ = start_differ()
     _ = tasks.map_index(3, unit => {
       for number in [3, 1, 2] {
-        send("unit{unit}.r{number}.csv", "A,{unit + 1}{number}\n")
+        drop_rows("unit{unit}.r{number}.csv", "A,{unit + 1}{number}\n")
         _ = tasks.sleep(100ms * (unit + 1))
       }
     })
@@ -142,13 +129,13 @@ test "units that send at the same time each get their own reports, in order" wit
 test "after a full disk, it catches up in order" with scenarios {
   with_drop_folder(() => {
     differ = start_differ()
-    send("rent.r1.csv", "A,1\n")
+    drop_rows("rent.r1.csv", "A,1\n")
     set_disk_fault(:full)
     wait(10s)
     expect differ.stderr().contains(`error: failed, and will try again file="rent.r1.csv"`)
 
     set_disk_fault(:ok)
-    send("rent.r2.csv", "A,3\n")
+    drop_rows("rent.r2.csv", "A,3\n")
     wait(1m)
     expect total_in("rent/0002-r2-accepted") == "Total: 1.00 -> 3.00 (+2.00)"
   })
@@ -158,7 +145,7 @@ test "a batch with a damaged history doesn't stop the others" with scenarios {
   with_drop_folder(() => {
     write_file("out/rent/0002-r2-accepted/revision.csv", "key,amount\n")
     differ = start_differ()
-    for file in ["rent.r3.csv", "tax.r1.csv"] { send(file, "A,1\n") }
+    for file in ["rent.r3.csv", "tax.r1.csv"] { drop_rows(file, "A,1\n") }
     wait(3s)
     expect differ.stderr().contains("the batch's reports are out of sequence at number 1")
     expect total_in("tax/0001-r1-accepted") == "Total: 0.00 -> 1.00 (+1.00)"
@@ -168,8 +155,8 @@ test "a batch with a damaged history doesn't stop the others" with scenarios {
 test "a revision with a very long number doesn't hold up its batch" with scenarios {
   with_drop_folder(() => {
     _ = start_differ()
-    send("rent.r{"0".repeat(244)}1.csv", "A,1\n")
-    send("rent.r2.csv", "A,2\n")
+    drop_rows("rent.r{"0".repeat(244)}1.csv", "A,1\n")
+    drop_rows("rent.r2.csv", "A,2\n")
     wait(5m)
     expect total_in("rent/0001-r2-accepted") == "Total: 0.00 -> 2.00 (+2.00)"
   })
@@ -178,10 +165,10 @@ test "a revision with a very long number doesn't hold up its batch" with scenari
 test "it stops if its reports are moved away, and doesn't start a batch afresh" with scenarios {
   with_drop_folder(() => {
     differ = start_differ()
-    send("rent.r1.csv", "A,1\n")
+    drop_rows("rent.r1.csv", "A,1\n")
     wait(3s)
     on_machine(() => io.rename("out", "old"))
-    send("rent.r2.csv", "A,3\n")
+    drop_rows("rent.r2.csv", "A,3\n")
     wait(3s)
     expect saved_reports().is_empty() and differ.exit_code() == 1
     expect differ.stderr().ends_with("batchdiff: the folder of reports was removed or moved\n")
@@ -239,13 +226,6 @@ test "whatever becomes of either folder, it stops before it misses or misreports
   })
 }
 
-fn saved_reports() -> List<Text> {
-  main_host()
-    .edit_disk(disk => disk.files.keys())
-    .filter(path => path.starts_with("out/rent/") and path.ends_with("/report.txt"))
-    .sorted()
-}
-
 test "whatever fails, each revision gets one report, against the right baseline" with scenarios {
   files: List<(Str, [u8])> = [
     ("drop/rent.r1.csv", "key,amount\nA,1\n"),
@@ -271,11 +251,6 @@ test "whatever fails, each revision gets one report, against the right baseline"
   })
 }
 
-// Does something as another program would, on the differ's machine.
-fn on_machine<R>(work: fn() -> R fails io.Error) -> R {
-  main_host().run_function(() => work() catch e { panic("the other program failed: {e}") })
-}
-
 // Starts to write over the file, and stops in the middle of an amount with the file still open.
 fn send_half() -> io.File {
   on_machine(() => {
@@ -291,7 +266,7 @@ fn send_rest(take upload: io.File) { on_machine(() => upload.add("500\n")) }
 test "a file that's sent again just as it's read isn't judged by its first half" with scenarios {
   with_drop_folder(() => {
     _ = start_differ()
-    send("rent.r1.csv", "A,1\n")
+    drop_rows("rent.r1.csv", "A,1\n")
     wait(1s)
     (_, upload) = sim.pause_at_file_operation(each(1..=4), 1m, () => wait(5s), _ => send_half())
     send_rest(upload else panic("the differ reads the file"))
@@ -306,12 +281,6 @@ fn give_to_another_user() {
   main_host().edit_disk(disk => { disk.user = 1000 })
 }
 
-// Does the work just before the differ's nth file operation in the next two seconds, or after them.
-fn at_operation<R>(n: Int, work: concurrent fn() -> R) -> R {
-  (_, done) = sim.pause_at_file_operation(n, 1m, () => wait(2s), _ => work())
-  done else work()
-}
-
 fn saved_copies() -> List<Text> {
   saved_reports().filter_map(path => read_file(path.replace("report.txt", "revision.csv")))
 }
@@ -323,7 +292,7 @@ test "whenever a unit writes, only a file that it has finished is judged" with s
   mishap = each(Mishap.all)
   with_drop_folder(() => {
     _ = start_differ()
-    send("rent.r1.csv", "A,1\n")
+    drop_rows("rent.r1.csv", "A,1\n")
     if each(false, true) { give_to_another_user() }
     wait(1s)
     upload = at_operation(each(1..=8), () => {
@@ -372,7 +341,7 @@ test "an edited baseline holds up its batch until the right bytes are back" with
     edit_copy("0001-r1-accepted", edited)
     write_file("drop/rent.r2.csv", edited)
     if is_stopped_for_edit { differ = start_differ() }
-    send("tax.r1.csv", "A,1\n")
+    drop_rows("tax.r1.csv", "A,1\n")
     wait(150s)
     expect saved_reports() == ["out/rent/0001-r1-accepted/report.txt"]
     expect total_in("tax/0001-r1-accepted") == "Total: 0.00 -> 1.00 (+1.00)"
@@ -406,7 +375,7 @@ test "a report's folder that's renamed holds up its batch until it has its name 
     on_machine(() => io.rename("out/rent/0002-r2-accepted", "out/rent/{marked}"))
     write_file("drop/rent.r3.csv", first)
     if is_stopped_for_rename { differ = start_differ() }
-    send("tax.r1.csv", "A,1\n")
+    drop_rows("tax.r1.csv", "A,1\n")
     wait(150s)
     expect saved_reports()
       == ["out/rent/0001-r1-accepted/report.txt", "out/rent/{marked}/report.txt"]
@@ -428,10 +397,10 @@ test "a report's folder that's renamed holds up its batch until it has its name 
 test "whenever a folder gets its name back, the next revision is compared with it" with scenarios {
   with_drop_folder(() => {
     _ = start_differ()
-    send("rent.r1.csv", "A,1\n")
+    drop_rows("rent.r1.csv", "A,1\n")
     wait(3s)
     rename("out/rent/0001-r1-accepted", "out/rent/PAID")
-    send("rent.r2.csv", "A,3\n")
+    drop_rows("rent.r2.csv", "A,3\n")
     wait(1s)
     at_operation(each(1..=25), () => rename("out/rent/PAID", "out/rent/0001-r1-accepted"))
     wait(65s)
@@ -448,7 +417,7 @@ test "an r22 that was sent in mistake for r2 is taken back by the steps in READM
       ("rent.r22.csv", "A,2\n"),
       ("rent.r3.csv", "A,3\n"),
     ] {
-      send(file, rows)
+      drop_rows(file, rows)
       wait(3s)
     }
 
@@ -465,157 +434,5 @@ test "an r22 that was sent in mistake for r2 is taken back by the steps in READM
     expect saved_reports().size == 3
     expect total_in("rent/0002-r2-accepted") == "Total: 1.00 -> 2.00 (+1.00)"
     expect total_in("rent/0003-r3-accepted") == "Total: 2.00 -> 3.00 (+1.00)"
-  })
-}
-
-type Edits = List<Edit> where it.size <= 3
-
-type Action =
-  | send(Batch, Revision, Edits)
-  | send_flawed(Batch, Revision, Edits, Flaw)
-  | send_again(Batch, Revision)
-  | withdraw(Batch, Revision)
-
-type Actions = List<Action> where it.size <= 3
-type Stop = terminated | killed | power_cut
-
-// What the differ goes through while some files land.
-type Upset = down(Stop) | stopped_before_settling(Stop) | disk_full
-
-data CopyEdit { batch: Batch, back: u8, damage: Damage }
-data Rename { batch: Batch, back: u8, mark: Mark }
-
-// A copy is edited and a folder is renamed before the round's files land, and any are restored
-// after them.
-data Round {
-  copy_edit: CopyEdit?,
-  rename: Rename?,
-  actions: Actions,
-  upset: Upset?,
-  restores: Bool,
-}
-
-type Rounds = List<Round> where it.size <= 8
-
-fn path_of(batch: Batch, revision: Revision) -> Text { "drop/{batch}.{revision.label}.csv" }
-
-fn act(edit expected: Folders, action: Action) {
-  match action {
-    :send(batch, revision, edits) =>
-      write_file(path_of(batch, revision), expected.drop(batch, revision, edits, none))
-    :send_flawed(batch, revision, edits, flaw) =>
-      write_file(path_of(batch, revision), expected.drop(batch, revision, edits, flaw))
-    :send_again(batch, revision) => if expected.dropped(batch, revision) is some(contents) {
-      write_file(path_of(batch, revision), contents)
-    }
-    :withdraw(batch, revision) => {
-      expected.withdraw(batch, revision)
-      remove_file(path_of(batch, revision))
-    }
-  }
-
-  wait(100ms)
-}
-
-fn stop(differ: HostProcess, how: Stop) {
-  match how {
-    :terminated => differ.signal(:term)
-    :killed => differ.signal(:kill)
-    :power_cut => power_loss()
-  }
-
-  wait(100ms)
-}
-
-fn expect_saved(expected: Folders) {
-  saved = main_host().edit_disk(disk => copy disk.files)
-  expect saved.keys().filter(path => path.starts_with("out/")).sorted()
-    == expected.saved.keys().map(path => expected.place_of(path)).sorted()
-  for path, original in expected.saved {
-    contents = expected.edited.get(path) else original
-    found = saved[expected.place_of(path)]
-    expect found.utf8_lossy() == contents.utf8_lossy() and found == contents
-  }
-}
-
-fn rename(from: Str, to: Str) {
-  on_machine(() => io.Folder.open_to_edit(".").rename(from, to))
-}
-
-test "in any history, each report is against the last accepted revision" (
-  first: Sheet,
-  rounds: Rounds,
-) with scenarios {
-  with_drop_folder(() => {
-    var expected = Folders.new(first), differ = start_differ()
-    for round in rounds {
-      if round.upset is some(:down(how)) { stop(differ, how) }
-      if round.copy_edit is some(change) {
-        expected.edit_copy(change.batch, change.back, change.damage)
-        for path, contents in expected.edited { write_file(expected.place_of(path), contents) }
-      }
-
-      if round.rename is some(change)
-          and expected.rename(change.batch, change.back, change.mark) is some((from, to)) {
-        rename(from, to)
-      }
-
-      for action in round.actions { act(edit expected, action) }
-      match round.upset {
-        none => {}
-        some(:down(_)) => differ = start_differ()
-        some(:stopped_before_settling(how)) => {
-          stop(differ, how)
-          differ = start_differ()
-        }
-        some(:disk_full) => {
-          set_disk_fault(:full, optional: true)
-          wait(5s)
-          set_disk_fault(:ok)
-          wait(1m)
-        }
-      }
-
-      wait(5s)
-      expected.catch_up()
-      expect_saved(expected)
-      if round.restores {
-        for folder, renamed in expected.renamed { rename(renamed, folder) }
-        for path, _ in expected.edited { write_file(path, expected.saved[path]) }
-        expected.restore()
-        wait(65s)
-        expected.catch_up()
-        expect_saved(expected)
-      }
-    }
-  })
-}
-
-fn paying(key: Key, cents: Int) -> Edit {
-  :set_row(key, Slot { cents, values: [:plain; 3], spelling: :usual, rank: 0 })
-}
-
-test "whatever fails, late and re-sent revisions are saved as the model says" with scenarios {
-  with_drop_folder(() => {
-    var expected = Folders.new(Sheet.empty())
-    first = start_differ()
-    act(edit expected, :send(:rent, :two, [paying(:nine, 150)]))
-    wait(5s)
-    expected.catch_up()
-    stop(first, :terminated)
-
-    act(edit expected, :send(:rent, :one, [paying(:nine, 99)]))
-    act(edit expected, :send(:rent, :two, [paying(:ten, -5)]))
-    act(edit expected, :send(:rent, :ten, [:set_row(:nine, none)]))
-    simulate(() => {
-      _ = start_differ()
-      wait(5s)
-    })
-
-    power_loss()
-    _ = start_differ()
-    wait(5s)
-    expected.catch_up()
-    expect_saved(expected)
   })
 }
