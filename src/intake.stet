@@ -9,7 +9,7 @@ import ./revision { FileName }
 import ./verdict { Baseline, Verdict }
 
 // The saved copy of an accepted revision doesn't match its checksum, or isn't a valid batch.
-data DamagedBaseline { batch: Text, folder: Text }
+pub data DamagedBaseline { batch: Text, folder: Text }
 
 fn DamagedBaseline.new(batch_name: Str, entry: Entry) -> DamagedBaseline {
   DamagedBaseline { batch: batch_name, folder: entry.folder_name() }

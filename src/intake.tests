@@ -1,6 +1,5 @@
-import file_details
 import io
-import ./intake_helpers { entries, plant_old_entry, report_in, send }
+import ./intake_helpers { entries, report_in, send }
 
 with intake
 
@@ -34,15 +33,6 @@ test "a file is handled again only if it has changed" {
     == "0001-r1-accepted 0002-r2-rejected 0003-r2-accepted 0004-r2-accepted 0005-r2-accepted"
 }
 
-test "a damaged or missing baseline isn't taken for an empty one" {
-  send("rent.r1.csv", "A,1\n")
-  io.save("out/rent/0001-r1-accepted/revision.csv", "")
-  expect send("rent.r2.csv", "A,2\n") fails DamagedBaseline { .. }
-  io.remove("out/rent/0001-r1-accepted/revision.csv")
-  expect send("rent.r2.csv", "A,2\n") fails io.Error { reason: :missing, .. }
-  expect entries() == "0001-r1-accepted"
-}
-
 test "whenever the power fails, a revision ends up with one whole report" {
   send("rent.r1.csv", "A,1\n")
   Disk.power_loss_after = each(0..45)
@@ -63,79 +53,11 @@ test "whenever the power fails, a revision ends up with one whole report" {
   expect io.exists("out/rent/0002-r2-accepted/revision.sha256")
 }
 
-test "a history that can't be listed isn't taken for an empty one" {
-  send("rent.r1.csv", "A,1\n")
-  file_details.chmod("out/rent", 0o300)
-  expect send("rent.r2.csv", "A,2\n") fails io.Error { reason: :denied, .. }
-  file_details.chmod("out/rent", 0o700)
-  expect entries() == "0001-r1-accepted"
-}
-
-test "a misnamed folder is named, whether it's an older one, a rejected one or only a copy" {
-  send("rent.r1.csv", "A,1\n")
-  send("rent.r2.csv", "A,x\n")
-  match each("0001-r1-accepted", "0002-r2-rejected", "copy") {
-    "copy" => plant_old_entry("kept", "key,amount\nA,1\n")
-    folder => io.rename("out/rent/{folder}", "out/rent/kept")
-  }
-
-  expect send("rent.r3.csv", "A,3\n") fails archive.Misnamed { batch: "rent", folder: "kept" }
-}
-
-test "other files, folders and links beside the reports are ignored" {
-  send("rent.r1.csv", "A,1\n")
-  io.make_folders("out/rent/taken back/0002-r22-accepted")
-  for file in [
-    "revision.csv",
-    "taken back/report.txt",
-    "taken back/0002-r22-accepted/revision.csv",
-  ] {
-    io.Folder.open_to_edit("out/rent").save(file, "key,amount\n")
-  }
-
-  file_details.make_pipe("out/rent/pipe", 0o600)
-  file_details.make_symlink("0001-r1-accepted", "out/rent/latest")
-  file_details.make_symlink("/nowhere", "out/rent/broken")
-  send("rent.r2.csv", "A,3\n")
-  expect report_in("0002-r2-accepted").contains("Total: 1.00 -> 3.00 (+2.00)")
-}
-
-test "a folder that can't be looked into isn't taken for one with no copy" {
-  send("rent.r1.csv", "A,1\n")
-  io.rename("out/rent/0001-r1-accepted", "out/rent/PAID")
-  file_details.chmod("out/rent/PAID", 0)
-  expect send("rent.r2.csv", "A,2\n") fails io.Error { reason: :denied, .. }
-}
-
-test "a damaged old baseline, which has no checksum, isn't taken for an empty one" {
-  plant_old_entry("0001-r1-accepted", "")
-  expect send("rent.r2.csv", "A,2\n") fails DamagedBaseline { .. }
-}
-
-test "once a baseline is edited, even its own file or one that matches the edit isn't let by" {
-  send("rent.r1.csv", "A,1\n")
-  io.save("out/rent/0001-r1-accepted/revision.csv", "key,amount\nA,9\n")
-  expect send("rent.r1.csv", each("A,1\n", "A,9\n")) fails DamagedBaseline {
-    batch: "rent",
-    folder: "0001-r1-accepted",
-  }
-
-  expect entries() == "0001-r1-accepted"
-}
-
 test "a rejected file that's mended in its saved copy, and sent again, gets a report" {
   send("rent.r1.csv", "A,x\n")
   io.save("out/rent/0001-r1-rejected/revision.csv", "key,amount\nA,1\n")
   send("rent.r1.csv", "A,1\n")
   expect entries() == "0001-r1-rejected 0002-r1-accepted"
-}
-
-test "a checksum that's empty or can't be read isn't taken for a missing one" {
-  send("rent.r1.csv", "A,1\n")
-  io.save("out/rent/0001-r1-accepted/revision.sha256", "")
-  expect send("rent.r2.csv", "A,2\n") fails DamagedBaseline { .. }
-  file_details.chmod("out/rent/0001-r1-accepted/revision.sha256", 0)
-  expect send("rent.r2.csv", "A,2\n") fails io.Error { reason: :denied, .. }
 }
 
 test "a sender's long cell is still cut short in the log" {

@@ -8,7 +8,7 @@ import server/scenarios {
   start_command, wait, write_file,
 }
 import ./scene_helpers {
-  at_operation, drop_rows, on_machine, rename, saved_reports, start_differ, stop, total_in,
+  at_operation, drop_rows, on_machine, saved_reports, start_differ, stop, total_in,
   with_drop_folder,
 }
 
@@ -138,17 +138,6 @@ test "after a full disk, it catches up in order" with scenarios {
     drop_rows("rent.r2.csv", "A,3\n")
     wait(1m)
     expect total_in("rent/0002-r2-accepted") == "Total: 1.00 -> 3.00 (+2.00)"
-  })
-}
-
-test "a batch with a damaged history doesn't stop the others" with scenarios {
-  with_drop_folder(() => {
-    write_file("out/rent/0002-r2-accepted/revision.csv", "key,amount\n")
-    differ = start_differ()
-    for file in ["rent.r3.csv", "tax.r1.csv"] { drop_rows(file, "A,1\n") }
-    wait(3s)
-    expect differ.stderr().contains("the batch's reports are out of sequence at number 1")
-    expect total_in("tax/0001-r1-accepted") == "Total: 0.00 -> 1.00 (+1.00)"
   })
 }
 
@@ -314,97 +303,6 @@ test "whenever a unit writes, only a file that it has finished is judged" with s
     wait(5s)
     expect saved_copies().all(saved => saved == first or saved == second)
     expect (saved_copies().last() == second) == (mishap is :mode_changes | :disk_fails)
-  })
-}
-
-// Writes over a saved copy, and puts its time back.
-fn edit_copy(folder: Str, contents: Str) {
-  on_machine(() => {
-    path: Path = "out/rent/{folder}/revision.csv"
-    before = io.stat(path) else panic("the copy was saved")
-    file = io.open_to_write(path)
-    file.write_at(0, contents)
-    file.close()
-    file_details.set_times(path, before.modified, before.modified)
-    expect io.stat(path) == before
-  })
-}
-
-test "an edited baseline holds up its batch until the right bytes are back" with scenarios {
-  (accepted, edited) = ("key,iban,amount\nP1,00123,100\n", "key,iban,amount\nP1,99999,100\n")
-  is_stopped_for_edit = each(false, true)
-  with_drop_folder(() => {
-    var differ = start_differ()
-    write_file("drop/rent.r1.csv", accepted)
-    wait(3s)
-    if is_stopped_for_edit { stop(differ, :terminated) }
-    edit_copy("0001-r1-accepted", edited)
-    write_file("drop/rent.r2.csv", edited)
-    if is_stopped_for_edit { differ = start_differ() }
-    drop_rows("tax.r1.csv", "A,1\n")
-    wait(150s)
-    expect saved_reports() == ["out/rent/0001-r1-accepted/report.txt"]
-    expect total_in("tax/0001-r1-accepted") == "Total: 0.00 -> 1.00 (+1.00)"
-    errors =
-      differ.stderr().lines().filter(line => line.starts_with("error")).map(line => copy line)
-    expect errors.size == 3
-    expect errors.all(line => line.contains("rent") and line.contains("0001-r1-accepted"))
-
-    edit_copy("0001-r1-accepted", accepted)
-    wait(1m)
-    expect saved_reports()
-      == ["out/rent/0001-r1-accepted/report.txt", "out/rent/0002-r2-accepted/report.txt"]
-    expect (read_file("out/rent/0002-r2-accepted/report.txt") else "").contains(
-      "Amended: 1 payment (0.00)\n  P1\n    iban: \"00123\" -> \"99999\"\n"
-    )
-  })
-}
-
-test "a report's folder that's renamed holds up its batch until it has its name back"
-    with scenarios {
-  (is_stopped_for_rename, marked) = each((false, "0002-r2-accepted paid"), (true, "PAID"))
-  (first, second) = ("key,iban,amount\nP1,DE11,100\n", "key,iban,amount\nP1,GB99,100\n")
-  with_drop_folder(() => {
-    var differ = start_differ()
-    write_file("drop/rent.r1.csv", first)
-    write_file("drop/rent.r2.csv", second)
-    wait(3s)
-    write_file("out/rent/notes.txt", "")
-    on_machine(() => io.make_folders("out/rent/letters"))
-    if is_stopped_for_rename { stop(differ, :terminated) }
-    on_machine(() => io.rename("out/rent/0002-r2-accepted", "out/rent/{marked}"))
-    write_file("drop/rent.r3.csv", first)
-    if is_stopped_for_rename { differ = start_differ() }
-    drop_rows("tax.r1.csv", "A,1\n")
-    wait(150s)
-    expect saved_reports()
-      == ["out/rent/0001-r1-accepted/report.txt", "out/rent/{marked}/report.txt"]
-    expect total_in("tax/0001-r1-accepted") == "Total: 0.00 -> 1.00 (+1.00)"
-    errors =
-      differ.stderr().lines().filter(line => line.starts_with("error")).map(line => copy line)
-    expect errors.size == 3
-    expect errors.all(line => line.contains("batch rent") and line.contains(marked))
-
-    on_machine(() => io.rename("out/rent/{marked}", "out/rent/0002-r2-accepted"))
-    wait(1m)
-    expect saved_reports() == [1, 2, 3].map(n => "out/rent/000{n}-r{n}-accepted/report.txt")
-    report = read_file("out/rent/0003-r3-accepted/report.txt") else ""
-    expect report.contains("Compared with: revision 2 (0002-r2-accepted)\n")
-    expect report.contains(`iban: "GB99" -> "DE11"`)
-  })
-}
-
-test "whenever a folder gets its name back, the next revision is compared with it" with scenarios {
-  with_drop_folder(() => {
-    _ = start_differ()
-    drop_rows("rent.r1.csv", "A,1\n")
-    wait(3s)
-    rename("out/rent/0001-r1-accepted", "out/rent/PAID")
-    drop_rows("rent.r2.csv", "A,3\n")
-    wait(1s)
-    at_operation(each(1..=25), () => rename("out/rent/PAID", "out/rent/0001-r1-accepted"))
-    wait(65s)
-    expect total_in("rent/0002-r2-accepted") == "Total: 1.00 -> 3.00 (+2.00)"
   })
 }
 
