@@ -1,3 +1,10 @@
+// Which entry is the baseline, and how a revision is taken back.
+import io
+import server/scenarios { wait }
+import ./scene_helpers {
+  drop_rows, on_machine, saved_reports, start_differ, stop, total_in, with_drop_folder,
+}
+
 test "the baseline is the last accepted revision" {
   past = History.from_names(["0003-r3-rejected", "0001-r1-accepted", "0002-r2-accepted"])
   expect past.baseline()?.folder_name() == "0002-r2-accepted"
@@ -44,4 +51,33 @@ test "any entry is found again by its folder's name" (
   }
 
   expect Entry.parse(entry.folder_name()) == entry
+}
+
+test "an r22 that was sent in mistake for r2 is taken back by the steps in README.md"
+    with scenarios {
+  with_drop_folder(() => {
+    differ = start_differ()
+    for (file, rows) in [
+      ("rent.r1.csv", "A,1\n"),
+      ("rent.r22.csv", "A,2\n"),
+      ("rent.r3.csv", "A,3\n"),
+    ] {
+      drop_rows(file, rows)
+      wait(3s)
+    }
+
+    expect saved_reports().last() == "out/rent/0003-r3-rejected/report.txt"
+    stop(differ, :terminated)
+    on_machine(() => {
+      io.rename("drop/rent.r22.csv", "drop/rent.r2.csv")
+      io.remove_tree("out/rent/0003-r3-rejected")
+      io.remove_tree("out/rent/0002-r22-accepted")
+    })
+
+    _ = start_differ()
+    wait(5s)
+    expect saved_reports().size == 3
+    expect total_in("rent/0002-r2-accepted") == "Total: 1.00 -> 2.00 (+1.00)"
+    expect total_in("rent/0003-r3-accepted") == "Total: 2.00 -> 3.00 (+1.00)"
+  })
 }

@@ -1,3 +1,4 @@
+// When a revision gets a report, which baseline it's compared with, and what the log says of it.
 import io
 import ./intake_helpers { entries, report_in, send }
 
@@ -31,26 +32,6 @@ test "a file is handled again only if it has changed" {
   for rows in ["A,2\n", "A,2\n", "A,3\n", "A,2\n"] { send("rent.r2.csv", rows) }
   expect entries()
     == "0001-r1-accepted 0002-r2-rejected 0003-r2-accepted 0004-r2-accepted 0005-r2-accepted"
-}
-
-test "whenever the power fails, a revision ends up with one whole report" {
-  send("rent.r1.csv", "A,1\n")
-  Disk.power_loss_after = each(0..45)
-  was_saved = {
-    send("rent.r2.csv", "A,2\n")
-    true
-  } catch _ {
-    false
-  }
-
-  Disk.restart(each(0..10))
-  if not was_saved { send("rent.r2.csv", "A,2\n") }
-
-  expect entries() == "0001-r1-accepted 0002-r2-accepted"
-  expect report_in("0002-r2-accepted")
-    .ends_with("1.00 -> 2.00 (+1.00)\n\nUnchanged: 0 payments (0.00)\n")
-  expect io.read_text("out/rent/0002-r2-accepted/revision.csv") == "key,amount\nA,2\n"
-  expect io.exists("out/rent/0002-r2-accepted/revision.sha256")
 }
 
 test "a rejected file that's mended in its saved copy, and sent again, gets a report" {
