@@ -201,3 +201,17 @@ test "the log gives every currency's change, however many there are" with intake
   send_with_currencies("rent.r1.csv", codes.reversed().map(code => "{code},1,{code}\n").join(""))
   expect Log.lines[0].ends_with("total {codes.map(code => "+1.00 {code}").join(", ")}\"")
 }
+
+test "a column with another name isn't the currency, and a mistyped code is one" with intake {
+  send_file("rent.r1.csv", "key,amount,Currency Code\nA,100,EUR\nB,5000,JPY\n")
+  send_with_currencies("rent.r2.csv", "A,100,EUT\nB,5000,JPY\n")
+  expect comparison_in("0001-r1-accepted")
+    .starts_with("Payments: 0 -> 2 (+2)\nTotal: 0.00 -> 5100.00 (+5100.00)\n\n")
+  expect comparison_in("0002-r2-accepted").contains("""
+    Amended: 2 payments (-5100.00 ???, +100.00 EUT, +5000 JPY)
+      A
+        currency: ??? -> EUT (-100.00 ???, +100.00 EUT)
+        "currency code": "EUR" -> ""
+      B
+    """)
+}

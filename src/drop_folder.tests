@@ -2,8 +2,8 @@
 import file_details
 import io
 import tasks
-import server/scenarios { wait, write_file }
-import ./scene_helpers { drop_rows, on_machine, start_differ, total_in, with_drop_folder }
+import server/scenarios { read_file, wait, write_file }
+import ./scene_helpers { drop_rows, on_machine, rename, start_differ, total_in, with_drop_folder }
 
 type Delivery = written | renamed | linked
 
@@ -93,5 +93,50 @@ test "a revision with a very long number doesn't hold up its batch" with scenari
     drop_rows("rent.r2.csv", "A,2\n")
     wait(5m)
     expect total_in("rent/0001-r2-accepted") == "Total: 0.00 -> 2.00 (+2.00)"
+  })
+}
+
+test "a later revision goes ahead of one that's left open, which is then late" with scenarios {
+  with_drop_folder(() => {
+    differ = start_differ()
+    drop_rows("rent.r1.csv", "A,1\n")
+    wait(3s)
+    var upload: io.File? = on_machine(() => {
+      opened = io.open_to_write("drop/rent.r2.csv", durable: false)
+      opened.add("key,amount\nA,2\n")
+      opened
+    })
+
+    wait(3s)
+    expect differ.stderr().lines().last()
+      == `warn: waiting for the sender to close the file file="rent.r2.csv"`
+
+    drop_rows("rent.r3.csv", "A,3\n")
+    wait(3s)
+    expect total_in("rent/0002-r3-accepted") == "Total: 1.00 -> 3.00 (+2.00)"
+
+    on_machine(() => if upload.take() is some(opened) { opened.close() })
+    wait(3s)
+    expect (read_file("out/rent/0003-r2-rejected/report.txt") else "").ends_with(
+      "Problems:\n  the later revision 3 has already been accepted\n"
+    )
+  })
+}
+
+test "a file in a subfolder gets no report until it's moved up" with scenarios {
+  with_drop_folder(() => {
+    on_machine(() => for folder in ["unit", ".in"] { io.make_folders("drop/{folder}") })
+    differ = start_differ()
+    at_start = differ.stderr()
+    for file in ["unit/sub.r1.csv", ".in/sub.r2.csv"] { drop_rows(file, "A,1\n") }
+    wait(3s)
+    expect on_machine(() => io.list_names("out")).is_empty()
+    expect differ.stderr()
+      == at_start
+        + "warn: ignored file=\"unit/sub.r1.csv\" reason=\"its name isn't BATCH.rN.csv\"\n"
+
+    rename("drop/unit/sub.r1.csv", "drop/sub.r1.csv")
+    wait(3s)
+    expect on_machine(() => io.list_names("out/sub")) == ["0001-r1-accepted"]
   })
 }

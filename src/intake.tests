@@ -49,3 +49,11 @@ test "a sender's long cell is still cut short in the log" {
       + `..."`,
   ]
 }
+
+test "a batch's name may have a space, and only its folder keeps a revision's leading zeros" {
+  send("May rent.r007.csv", "A,1\n")
+  expect io.list_names("out/May rent") == ["0001-r007-accepted"]
+  expect io.read_text("out/May rent/0001-r007-accepted/report.txt")
+    .starts_with("Batch \"May rent\", revision 7: accepted\n")
+  expect Log.lines[0].contains(`batch="May rent" revision=7 `)
+}

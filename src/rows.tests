@@ -95,6 +95,36 @@ test "a skipped line is still counted, and a row that's narrow or has a value is
     == ["line 3 has no key", `line 3 has "" where an amount such as 1250.00 belongs`]
 }
 
+test "column names that only match in capitals are different columns" with intake {
+  send_file("rent.r1.csv", "key,amount,Straße\nA,1,Ring\n")
+  send_file("rent.r2.csv", "key,amount,STRASSE\nA,1,Ring\n")
+  expect comparison_in("0002-r2-accepted").ends_with("""
+    Amended: 1 payment (0.00)
+      A
+        strasse: "" -> "Ring"
+        "straße": "Ring" -> ""
+
+    Unchanged: 0 payments (0.00)
+    """)
+}
+
+test "two ditto marks swallow a row, and a lone CR is invalid even among spaces" with intake {
+  send_file("rent.r1.csv", "key,amount,payee\nA,1,Acme\nB,2,\"\nA,3,\"\n")
+  send("rent.r2.csv", "A,1\n \r \nB,2\n")
+  expect comparison_in("0001-r1-accepted").lines()[..6] == [
+    "Payments: 0 -> 2 (+2)",
+    "Total: 0.00 -> 3.00 (+3.00)",
+    "",
+    "Added: 2 payments (+3.00)",
+    `  A  1.00  payee="Acme"`,
+    `  B  2.00  payee="\u{a}A,3,"`,
+  ]
+
+  expect problems_in("0002-r2-rejected") == [
+    "the file isn't valid CSV: a CR isn't followed by an LF, on line 3 (a line has to end in LF or CRLF)",
+  ]
+}
+
 // The rest of this file draws a CSV file, writes it without the library, and reads it back.
 table Column | header: Str            | read_as: Str {
   key        | "key"                  | "key"

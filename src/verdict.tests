@@ -1,3 +1,6 @@
+// Which revisions are late, and when that's the reason that's given.
+import ./intake
+import ./intake_helpers { cut_off, entries, problems_in, send, send_file }
 import ./revision { Revision }
 
 // Returns every reason that a batch's first revision is rejected for, or none if it's accepted.
@@ -44,4 +47,15 @@ test "a repeated key is named, whatever the revision's number" {
 test "a revision that arrives after a later one is rejected, for that reason alone" {
   expect report_on(1, each("key,amount\nA,3\n", "key,amount\nA,3"))
     .ends_with("Problems:\n  the later revision 2 has already been accepted\n")
+}
+
+test "a late revision with bad rows or columns isn't also said to be late" with intake {
+  send("rent.r5.csv", "A,1\n")
+  send("rent.r2.csv", ",x\nB,2")
+  send_file("rent.r3.csv", "key,sum\nA,1\n")
+  expect entries() == "0001-r5-accepted 0002-r2-rejected 0003-r3-rejected"
+  expect problems_in("0002-r2-rejected")
+    == ["line 2 has no key", `line 2 has "x" where an amount such as 1250.00 belongs`, cut_off]
+  expect Log.lines[1].ends_with(`reason="line 2 has no key (and 2 more problems)"`)
+  expect problems_in("0003-r3-rejected") == ["there's no column named amount"]
 }
