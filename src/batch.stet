@@ -7,8 +7,8 @@ import ./rejection { Problem, Rejection }
 import ./rows { Row }
 
 // A file that arrives is read strictly. A baseline is read leniently, because an earlier version of
-// the differ may have accepted it without a last line break, with a zero byte, with an amount such
-// as 12.500 EUR or 0.50 JPY, with anything at all for a currency, or with both 007 and 7 for keys.
+// the differ may have accepted it with an amount such as 12.500 EUR or 0.50 JPY, with anything at
+// all for a currency, or with both 007 and 7 for keys.
 pub type Rules = strict | lenient
 
 // Two rows repeat a key if this is the same for both.
@@ -19,26 +19,18 @@ pub fn Rules.identity(self, key: Str) -> Str {
   }
 }
 
-// Whether the file shows no sign of a broken transfer.
-pub spec fn is_intact(contents: [u8]) -> Bool { not contents.has(0) and contents.last() == '\n' }
-
+// This only judges the rows. A file that arrives has to pass all of verdict.judge.
 pub fn read(contents: [u8], rules: Rules = :strict) -> Payments {
   claim if rows.read(contents) fails _ { fails }
   claim if rows.read(contents) returns sent {
-    succeeds == (is_acceptable(sent, rules) and (rules == :lenient or is_intact(contents)))
+    succeeds == is_acceptable(sent, rules)
       and (if succeeds { are_payments_of(result, sent) })
       and (if fails Rejection(rejection) { names_repeats(rejection.problems, sent, rules) })
   }
 
   claim if succeeds and rules == :strict { payment.has_distinct_keys(result) }
 
-  zero_line = if rules == :strict { line_of_first_zero(contents) } else { none }
-  is_cut_off = rules == :strict and contents.last() != '\n'
-  by_key(rows.read(contents), rules, zero_line, is_cut_off)
-}
-
-fn line_of_first_zero(contents: [u8]) -> Size? {
-  contents[..try contents.find(0)].count(byte => byte == '\n') + 1
+  by_key(rows.read(contents), rules)
 }
 
 // What was accepted is read back as the same payments when it's the baseline.
@@ -180,9 +172,9 @@ fn read_amount(text: Str, places: Places, rules: Rules) -> Amount? {
   if is_good { amount } else { none }
 }
 
-// A rejection lists every problem, with the repeated keys first and a missing line break last.
-fn by_key(sent: [Row], rules: Rules, zero_line: Size?, is_cut_off: Bool) -> Payments {
-  claim succeeds == (is_acceptable(sent, rules) and zero_line is none and not is_cut_off)
+// A rejection lists every problem, with the repeated keys first, and then each line's own.
+pub fn by_key(sent: [Row], rules: Rules) -> Payments {
+  claim succeeds == is_acceptable(sent, rules)
   claim if succeeds { are_payments_of(result, sent) }
   claim if succeeds and rules == :strict { payment.has_distinct_keys(result) }
   claim if fails Rejection(rejection) { names_repeats(rejection.problems, sent, rules) }
@@ -223,8 +215,6 @@ fn by_key(sent: [Row], rules: Rules, zero_line: Size?, is_cut_off: Bool) -> Paym
     }
   }
 
-  if zero_line is some(line) { problems.push(:zero_byte(line)) }
-  if is_cut_off { problems.push(:cut_off) }
   if not problems.is_empty() { fail Rejection { problems } }
   payments
 }

@@ -11,6 +11,7 @@ import ./rejection { Rejection }
 import ./report
 import ./revision { FileName }
 import ./rows
+import ./transfer
 
 // The last accepted revision of a batch.
 pub data Baseline { entry: Entry, payments: Payments }
@@ -33,7 +34,7 @@ pub fn judge(number: Int, contents: [u8], baseline: Baseline?) -> Verdict {
   claim if rows.read(contents) returns sent {
     (result is :accepted(_))
       == (batch.is_acceptable(sent, :strict)
-        and batch.is_intact(contents)
+        and transfer.is_intact(contents)
         and not is_late(number, baseline))
   }
 
@@ -110,16 +111,26 @@ pub fn judge(number: Int, contents: [u8], baseline: Baseline?) -> Verdict {
     number >= last.entry.revision.number
   }
 
-  late = lateness(number, baseline)
-  payments = batch.read(contents) catch rejected {
-    // If nothing is wrong in a late file's rows, being late is its one reason.
-    has_good_rows = rejected.problems.all(problem => problem is :zero_byte(_) | :cut_off)
-    return :rejected(if has_good_rows { late else rejected } else { rejected })
-  }
-
-  if late is some(rejected) { return :rejected(rejected) }
+  payments = admit(number, contents, baseline) catch rejected { return :rejected(rejected) }
   last = baseline else return :accepted(diff.compare(Map(), payments))
   :accepted(diff.compare(last.payments, payments))
+}
+
+// Returns the file's payments, or fails with its reasons. The first of these steps to fail decides.
+fn admit(number: Int, contents: [u8], baseline: Baseline?) -> Payments {
+  // A file whose rows can't be read has that one reason.
+  sent = rows.read(contents)
+
+  // Problems in the rows are all listed, followed by any damage.
+  damage = transfer.signs_of_damage(contents)
+  payments = batch.by_key(sent, :strict) catch rejected {
+    fail Rejection { problems: rejected.problems + damage }
+  }
+
+  // If the rows are good, being late is the one reason, even for a damaged file.
+  if lateness(number, baseline) is some(rejected) { fail rejected }
+  if not damage.is_empty() { fail Rejection { problems: damage } }
+  payments
 }
 
 fn lateness(number: Int, baseline: Baseline?) -> Rejection? {
