@@ -69,7 +69,7 @@ pub fn handle(reports: Archive, name: FileName, contents: [u8]) {
       and any Archive.history returned past {
         entry.position == past.entries.size + 1
           and last verdict.judge returned decided
-          and text == decided.report(name, past.baseline())
+          and text == report.full_text(name, decided, past.baseline())
       }
   }
 
@@ -115,7 +115,7 @@ pub fn handle(reports: Archive, name: FileName, contents: [u8]) {
   decided =
     verdict.judge(name.revision.number, contents, load_baseline(reports, name.batch, last_accepted))
   entry = past.next_entry(name.revision, decided.outcome())
-  reports.add(name.batch, entry, contents, decided.report(name, last_accepted))
+  reports.add(name.batch, entry, contents, report.full_text(name, decided, last_accepted))
   log(name.batch, entry, decided)
 }
 

@@ -1,10 +1,34 @@
-// Writes the comparison of two revisions for the treasury team to read.
+// Words the report on a revision, for the treasury team to read.
 import ./currency { Currency }
 import ./diff { Diff }
+import ./history { Entry }
 import ./money { Thousandths }
 import ./payment { Amendment, Change, Money, Payment }
 import ./quote
+import ./rejection { Rejection }
+import ./revision { FileName }
 import ./totals { Totals }
+import ./verdict { Verdict }
+
+// `baseline` is the last revision that was accepted before this one.
+pub fn full_text(name: FileName, decided: Verdict, baseline: Entry?) -> Text {
+  outcome = decided.outcome().name
+  title = "Batch {quote.if_needed(name.batch)}, revision {name.revision.number}: {outcome}"
+  described = if baseline is some(entry) {
+    "revision {entry.revision.number} ({entry.folder_name()})"
+  } else {
+    "none, as no earlier revision was accepted"
+  }
+
+  match decided {
+    :accepted(changes) => "{title}\nCompared with: {described}\n\n" + comparison(changes)
+    :rejected(rejected) => "{title}\nThe baseline stays: {described}\n\n" + problem_list(rejected)
+  }
+}
+
+fn problem_list(rejected: Rejection) -> Text {
+  "Problems:\n" + rejected.problems.map(problem => "  {problem.message()}\n").join("")
+}
 
 // If neither revision has a currency, there's one total, and no figure has a code.
 type Style = plain | with_codes

@@ -1,4 +1,4 @@
-// Decides whether a revision is accepted, and words the report on it.
+// Decides whether a revision is accepted.
 import ./batch
 import ./currency { Currency }
 import ./diff { Diff }
@@ -6,10 +6,7 @@ import ./history { Entry, Outcome }
 import ./keys
 import ./money
 import ./payment { Payments }
-import ./quote
 import ./rejection { Rejection }
-import ./report
-import ./revision { FileName }
 import ./rows
 import ./transfer
 
@@ -142,20 +139,5 @@ pub fn Verdict.outcome(self) -> Outcome {
   match self {
     :accepted(_) => :accepted
     :rejected(_) => :rejected
-  }
-}
-
-pub fn Verdict.report(self, name: FileName, baseline: Entry?) -> Text {
-  title = "Batch {quote.if_needed(name.batch)}, revision {name.revision.number}: {@outcome().name}"
-  described = if baseline is some(entry) {
-    "revision {entry.revision.number} ({entry.folder_name()})"
-  } else {
-    "none, as no earlier revision was accepted"
-  }
-
-  match self {
-    :accepted(changes) => "{title}\nCompared with: {described}\n\n" + report.comparison(changes)
-    :rejected(rejected) => "{title}\nThe baseline stays: {described}\n\nProblems:\n"
-      + rejected.problems.map(problem => "  {problem.message()}\n").join("")
   }
 }

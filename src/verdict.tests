@@ -1,7 +1,8 @@
 // Which revisions are late, and when that's the reason that's given.
 import ./intake
 import ./intake_helpers { cut_off, entries, problems_in, send, send_file }
-import ./revision { Revision }
+import ./report
+import ./revision { FileName, Revision }
 
 // Returns every reason that a batch's first revision is rejected for, or none if it's accepted.
 pub fn reasons_against(contents: [u8]) -> List<Text> {
@@ -14,7 +15,7 @@ fn report_on(number: Int, contents: Str) -> Text {
   entry = Entry { position: 1, revision: Revision { number: 2, label: "r2" }, outcome: :accepted }
   name = FileName { batch: "rent", revision: Revision { number, label: "r{number}" } }
   baseline = Baseline { entry, payments: batch.read("key,amount\nA,1\n") }
-  judge(number, contents, baseline).report(name, entry)
+  report.full_text(name, judge(number, contents, baseline), entry)
 }
 
 test "a first revision has nothing but added payments" {
