@@ -25,8 +25,8 @@ spec fn payments_of(baseline: Baseline?) -> Payments {
 }
 
 pub fn judge(number: Int, contents: [u8], baseline: Baseline?) -> Verdict {
-  // A revision is accepted exactly when its rows can be read, they're acceptable, it has no zero
-  // byte, it ends with a line break and it isn't late.
+  // The verdict: a revision is accepted exactly when its rows can be read, they're acceptable, it
+  // has no zero byte, it ends with a line break and it isn't late.
   claim if rows.read(contents) fails _ { result is :rejected(_) }
   claim if rows.read(contents) returns sent {
     (result is :accepted(_))
@@ -35,23 +35,34 @@ pub fn judge(number: Int, contents: [u8], baseline: Baseline?) -> Verdict {
         and not is_late(number, baseline))
   }
 
-  // A rejection names every repeated key and no other, even if the revision is also late.
+  // These three follow from that. They're kept because they name each harm without `is_intact` or
+  // `is_late`, so they'd still fail if one of those were loosened along with the code.
+  claim if result is :accepted(_) { contents.last() == '\n' }
+  claim if result is :accepted(_) {
+    every byte in contents { byte != 0 }
+  }
+
+  claim if result is :accepted(_) and baseline is some(last) {
+    number >= last.entry.revision.number
+  }
+
+  // Repeated keys: a rejection names each of them and no other, even if the revision is also late.
   claim if rows.read(contents) returns sent and result is :rejected(rejection) {
     batch.names_repeats(rejection.problems, sent, :strict)
   }
 
-  // The changes lead from the baseline's payments to those in the file.
-  claim if result is :accepted(changes) {
-    batch.read(contents) returns payments
-      and changes.classifies_all(payments_of(baseline), payments)
-      and changes.reconciles(payments_of(baseline), payments)
-  }
-
-  // Nobody is paid twice under one key, however it's spelled.
+  // And nobody is paid twice under one key, however it's spelled.
   claim if result is :accepted(_) and rows.read(contents) returns sent {
     every row in sent {
       sent.count(other => keys.shortest(other.key) == keys.shortest(row.key)) == 1
     }
+  }
+
+  // The comparison: the changes lead from the baseline's payments to those in the file.
+  claim if result is :accepted(changes) {
+    batch.read(contents) returns payments
+      and changes.classifies_all(payments_of(baseline), payments)
+      and changes.reconciles(payments_of(baseline), payments)
   }
 
   // The team is told of all the money and all the rows in the file.
@@ -73,7 +84,7 @@ pub fn judge(number: Int, contents: [u8], baseline: Baseline?) -> Verdict {
     }
   }
 
-  // A payment whose currency has changed is always amended, and its currency is listed.
+  // Currencies: a payment whose currency has changed is always amended, and that field is listed.
   claim if result is :accepted(changes) and rows.read(contents) returns sent {
     every row in sent {
       if changes.earlier(row.key, payments_of(baseline)) is some(was)
@@ -83,29 +94,16 @@ pub fn judge(number: Int, contents: [u8], baseline: Baseline?) -> Verdict {
     }
   }
 
-  // A row is added exactly when the baseline doesn't have its key, with any number of zeros.
+  // Leading zeros: a row is added exactly when the baseline lacks its key, with any number of them.
   claim if result is :accepted(changes) and rows.read(contents) returns sent {
     every row in sent {
       changes.added.has(row.key) == not payment.has_any_spelling(payments_of(baseline), row.key)
     }
   }
 
-  // Gaining or losing zeros never turns a payment into one removed and one added.
+  // And gaining or losing them never turns a payment into one removed and one added.
   claim if result is :accepted(changes) {
     every key, _ in changes.added { not payment.has_any_spelling(changes.removed, key) }
-  }
-
-  // A file that stops partway through a line is never accepted.
-  claim if result is :accepted(_) { contents.last() == '\n' }
-
-  // Nor is one that a broken transfer has left zeros in.
-  claim if result is :accepted(_) {
-    every byte in contents { byte != 0 }
-  }
-
-  // Old figures never replace newer ones.
-  claim if result is :accepted(_) and baseline is some(last) {
-    number >= last.entry.revision.number
   }
 
   payments = admit(number, contents, baseline) catch rejected { return :rejected(rejected) }
