@@ -87,7 +87,7 @@ fn read_csv(text: Str) -> List<Row> {
   }
 
   var reader = csv.reader(text, ','), names = List<Text>(), rows = List<Row>()
-  var lines = List<Str>()  // Few files need these.
+  var lines = LineFinder { rest: text }
   spec whole = csv.table_of(csv.without_bom(text, true), ',')
   spec var records = List<List<Text>>()
   while reader.next() {
@@ -102,18 +102,18 @@ fn read_csv(text: Str) -> List<Row> {
     }
 
     spec records = records + [reader.row]
-    if names.is_empty() {
-      if not is_blank(reader.row) { names = column_names(reader.row, reader.line) }
-    } else if reader.row.size == names.size {
-      if not is_blank(reader.row) { rows.push(row_of(names, reader.row, reader.line)) }
-    } else {
-      misfit = csv.ParseError { line: reader.line, kind: :wrong_cell_count }
-      if not is_blank(reader.row) { fail misfit }
 
-      // A line of spaces is skipped. The reader gives the same for `" "`, which is a narrow row.
-      if lines.is_empty() { lines = text.lines() }
-      is_skipped = lines.get(reader.line - 1) is some(line) and is_spaces(line)
-      if not is_skipped { fail misfit }
+    // Below the header, even a blank row has to be as wide as it, unless it's a line of spaces.
+    is_misfit = not names.is_empty() and reader.row.size != names.size
+    if is_blank(reader.row) and (not is_misfit or lines.has_only_spaces(reader.line)) { continue }
+    if is_misfit {
+      fail csv.ParseError { line: reader.line, kind: :wrong_cell_count }
+    }
+
+    if names.is_empty() {
+      names = column_names(reader.row, reader.line)
+    } else {
+      rows.push(row_of(names, reader.row, reader.line))
     }
   }
 
@@ -127,6 +127,20 @@ fn is_spaces(text: Str) -> Bool { unicode.trim(text).is_empty() }
 
 // A spreadsheet saves a blank row as a row of empty cells, and some tools pad those.
 fn is_blank(cells: [Text]) -> Bool { cells.all(cell => is_spaces(cell)) }
+
+// The CSV reader gives the same cell for a line of spaces as for `" "`, which is a narrow row, so
+// only the text tells them apart. `rest` starts at line `number`.
+type LineFinder { rest: Str, number: Size = 1 }
+
+// It only moves forward, so the text is searched once at most.
+fn LineFinder.has_only_spaces(edit self, line: Size) -> Bool {
+  while @number < line {
+    @rest = @rest.cut('\n').1 else panic("the reader's line is in the text")
+    @number += 1
+  }
+
+  is_spaces(@rest.cut('\n').0)
+}
 
 fn column_names(header: [Text], line: Size) -> List<Text> {
   claim if succeeds {
