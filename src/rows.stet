@@ -135,7 +135,7 @@ type LineFinder { rest: Str, number: Size = 1 }
 // It only moves forward, so the text is searched once at most.
 fn LineFinder.has_only_spaces(edit self, line: Size) -> Bool {
   while @number < line {
-    @rest = @rest.cut('\n').1 else panic("the reader's line is in the text")
+    @rest = @rest.cut('\n').1 else return false
     @number += 1
   }
 
