@@ -18,12 +18,14 @@ fn Archive.entry_folder(self, batch: Str, entry: Entry) -> Path {
 
 fn Archive.draft_folder(self) -> Path { "{@top}/.draft" }
 
-fn copy_in(folder: Path) -> Path { "{folder}/revision.csv" }
+const copy_name = "revision.csv"
+
+fn copy_in(folder: Path) -> Path { "{folder}/{copy_name}" }
 fn report_in(folder: Path) -> Path { "{folder}/report.txt" }
 fn checksum_in(folder: Path) -> Path { "{folder}/revision.sha256" }
 
 // This is the form that `sha256sum -c` reads.
-fn checksum_of(contents: [u8]) -> Text { "{codec.hex(sha256.sha256(contents))}  revision.csv\n" }
+fn checksum_of(contents: [u8]) -> Text { "{codec.hex(sha256.sha256(contents))}  {copy_name}\n" }
 
 // The folder may be an entry that was renamed, so the baseline isn't known.
 pub data Misnamed { batch: Text, folder: Text }
@@ -34,6 +36,8 @@ Misnamed is Shown {
   }
 }
 
+// A name in the batch's folder is an entry if it's one that the differ gives. Any other is ignored,
+// so that people can keep their own files there, unless it's a folder that holds a copy.
 pub fn Archive.history(self, batch: Str) -> History {
   claim before io.list_names(folder) { folder == @batch_folder(batch) }
 
@@ -41,7 +45,7 @@ pub fn Archive.history(self, batch: Str) -> History {
   claim if succeeds {
     (io.list_names failed io.Error { reason: :missing, .. } and result.entries.is_empty())
       or any io.list_names returned names {
-        History.from_names(names) returns past and past.entries == result.entries
+        is_permutation(result.entries, names.filter_map(name => Entry.parse(name)))
       }
   }
 
@@ -55,17 +59,21 @@ pub fn Archive.history(self, batch: Str) -> History {
   }
 
   names = io.list_names(@batch_folder(batch)) catch io.Error { reason: :missing, .. } { [] }
+  var entries = List<Entry>()
   for done, name in names {
+    invariant entries == names[..done].filter_map(each => Entry.parse(each))
     invariant every each in names[..done] {
       Entry.parse(each) is not none or Archive.holds_copy(batch: batch, name: each) returned false
     }
 
-    if Entry.parse(name) is none and @holds_copy(batch, name) {
+    if Entry.parse(name) is some(entry) {
+      entries.push(entry)
+    } else if @holds_copy(batch, name) {
       fail Misnamed { batch, folder: name }
     }
   }
 
-  History.from_names(names)
+  History.new(entries)
 }
 
 // This fails if the name has gone since it was listed, as its folder may have been renamed again.
@@ -79,7 +87,7 @@ fn Archive.holds_copy(self, batch: Str, name: Str) -> Bool {
 
   folder = io.Folder.open_to_read(@batch_folder(batch))
   inside = folder.list_names(name) catch io.Error { reason: :not_folder | :link, .. } { [] }
-  inside.has("revision.csv")
+  inside.has(copy_name)
 }
 
 // Someone may have edited the copy, so ask `is_original` before relying on it.

@@ -157,6 +157,15 @@ test "a folder that can't be looked into isn't taken for one with no copy" with 
   expect send("rent.r2.csv", "A,2\n") fails io.Error { reason: :denied, .. }
 }
 
+test "other names are skipped" with intake {
+  io.make_folders("out/rent")
+  for name in ["notes.txt", "0001-r1-accepted.zip", "1-r1-accepted"] {
+    io.save("out/rent/{name}", "")
+  }
+
+  expect archive.Archive { top: "out" }.history("rent").entries.is_empty()
+}
+
 test "other files, folders and links beside the reports are ignored" with intake {
   send("rent.r1.csv", "A,1\n")
   io.make_folders("out/rent/taken back/0002-r22-accepted")

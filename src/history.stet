@@ -41,15 +41,11 @@ pub type History { pub readonly entries: List<Entry> }
   // The entries are in the order that they were handled, with none missing.
   claim every index, entry in @entries { entry.position == index + 1 }
 
-// Other names are skipped, so that people can keep their own files beside the reports.
-// Archive.history checks that none of them is a renamed entry.
-pub fn History.from_names(names: [Text]) -> History {
+pub fn History.new(found: [Entry]) -> History {
   // No recorded revision is overlooked or made up.
-  claim if succeeds {
-    is_permutation(result.entries, names.filter_map(name => Entry.parse(name)))
-  }
+  claim if succeeds { is_permutation(result.entries, found) }
 
-  entries = names.filter_map(name => Entry.parse(name)).sorted_by(entry => entry.position)
+  entries = found.sorted_by(entry => entry.position)
   for index, entry in entries {
     if entry.position != index + 1 { fail Broken { position: index + 1 } }
   }
