@@ -42,9 +42,18 @@ pub fn Diff.amended_effect(self) -> Totals {
   effect
 }
 
+// These move no total, but their heading still gives a zero for each of their currencies.
 pub fn Diff.unchanged_effect(self) -> Totals {
-  kept = payment.total(@unchanged)
-  kept.minus(kept)
+  claim every currency: Currency { result.sum_in(currency) == 0 }
+
+  var effect = Totals()
+  for _, kept in @unchanged {
+    invariant every currency: Currency { effect.sum_in(currency) == 0 }
+
+    effect.add(kept.money.currency, 0)
+  }
+
+  effect
 }
 
 spec fn Diff.amended_effect_on(self, currency: Currency) -> Int {
