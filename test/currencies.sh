@@ -1,7 +1,6 @@
 #!/bin/sh
-# Runs large batches in every possible currency through the built program, $PROGRAM. It runs in an
-# empty folder.
-set -eu
+# Runs large batches in every possible currency through the built program, $PROGRAM.
+. "$(dirname "$0")/helpers.sh"
 payments=${PAYMENTS:-200000}
 codes=$((26 * 26 * 26))
 
@@ -18,15 +17,7 @@ BEGIN {
   }
 }'
 
-"$PROGRAM" drop out --settle 0s 2> log &
-differ=$!
-trap 'kill $differ 2> /dev/null || true' EXIT
-for _ in $(seq 1200); do
-  if grep -q 'revision=2.*"$' log; then break; fi
-  sleep 0.1
-done
-cut -c -200 log
-grep VmHWM "/proc/$differ/status"
+run_large_batch 2
 
 report=out/big/0002-r2-accepted/report.txt
 test "$(grep -c '^Total [A-Z]*:' $report)" = $codes

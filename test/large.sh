@@ -1,6 +1,6 @@
 #!/bin/sh
-# Runs large batches through the built program, $PROGRAM. It runs in an empty folder.
-set -eu
+# Runs large batches through the built program, $PROGRAM.
+. "$(dirname "$0")/helpers.sh"
 payments=${PAYMENTS:-200000}
 
 mkdir drop
@@ -17,15 +17,7 @@ awk -v n="$payments" 'BEGIN {
   }
 }'
 
-"$PROGRAM" drop out --settle 0s 2> log &
-differ=$!
-trap 'kill $differ 2> /dev/null || true' EXIT
-for _ in $(seq 1200); do
-  if grep -q 'revision=3' log; then break; fi
-  sleep 0.1
-done
-cat log
-grep VmHWM "/proc/$differ/status"
+run_large_batch 3
 
 quarter=$((payments / 4))
 grep -qF "$quarter added, $quarter removed, $((quarter * 2)) amended, $quarter unchanged, total -$((quarter / 50)).00" log

@@ -1,17 +1,6 @@
 #!/bin/sh
-# Gives the built program, $PROGRAM, files that don't fit in its memory. It runs in an empty folder.
-set -eu
-
-logged() {
-  for _ in $(seq 300); do
-    if grep -qF -- "$1" log; then return; fi
-    kill -0 $differ || break
-    sleep 0.1
-  done
-  echo "not logged: $1"
-  cat log
-  exit 1
-}
+# Gives the built program, $PROGRAM, files that don't fit in its memory.
+. "$(dirname "$0")/helpers.sh"
 
 # Other batches have to go on, and so does this one, from its baseline, once the file is removed.
 survives() {
@@ -28,11 +17,7 @@ survives() {
 }
 
 mkdir drop
-: > log
-STET_MEMORY=100M "$PROGRAM" drop out --settle 100ms 2>> log &
-differ=$!
-trap 'kill $differ 2> /dev/null || true' EXIT
-logged 'info: watching'
+start 100ms env STET_MEMORY=100M
 
 truncate -s 1T upload  # It takes no room on the disk.
 survives huge
@@ -50,4 +35,4 @@ awk 'BEGIN {
 survives heading
 
 # The limit is a loose one, but the last two would each take more than this.
-test "$(awk '/VmHWM/ { print $2 }' "/proc/$differ/status")" -lt 400000
+test "$(peak_memory)" -lt 400000

@@ -1,7 +1,7 @@
 #!/bin/sh
 # Runs the built program, $PROGRAM, where Linux won't tell it whether a file is open: the files are
-# another user's, and it lacks the capability that lets root ask. It runs in an empty folder.
-set -eu
+# another user's, and it lacks the capability that lets root ask.
+. "$(dirname "$0")/helpers.sh"
 
 without_lease='setpriv --bounding-set=-lease --inh-caps=-lease'
 give_away() { chown 54321 "$1"; }
@@ -11,16 +11,6 @@ if ! give_away source || ! $without_lease true; then
   echo 'skipped: this needs root and setpriv'
   exit 0
 fi
-
-logged() {
-  for _ in $(seq 300); do
-    if grep -qF -- "$1" log; then return; fi
-    sleep 0.1
-  done
-  echo "not logged: $1"
-  cat log
-  exit 1
-}
 
 # begin FILE: writes half of a revision, and leaves it open.
 begin() {
@@ -38,11 +28,7 @@ waiting() { logged "waiting for the sender to close the file file=\"$1.r1.csv\""
 whole() { logged "batch=\"$1\" revision=1 report=\"0001-r1-accepted\" reason=\"2 added"; }
 
 mkdir drop
-: > log
-$without_lease "$PROGRAM" drop out --settle 100ms 2>> log &
-differ=$!
-trap 'kill $differ 2> /dev/null || true' EXIT
-logged 'info: watching'
+start 100ms $without_lease
 
 # An open upload stays open when it's renamed or touched.
 begin .up

@@ -1,31 +1,11 @@
 #!/bin/sh
-# Tests the built program, $PROGRAM, with real files and signals. It runs in an empty folder.
-set -eu
+# Tests the built program, $PROGRAM, with real files and signals.
+. "$(dirname "$0")/helpers.sh"
 
-# wait_for TEST...: waits up to 30 seconds for the test to pass.
-wait_for() {
-  for _ in $(seq 300); do
-    if "$@"; then return; fi
-    sleep 0.1
-  done
-  echo "still not true: $*"
-  cat log
-  exit 1
-}
-
-logged() { wait_for grep -qF -- "$1" log; }
 reported() { wait_for grep -qsxF -- "$2" "out/$1/report.txt"; }
 
-start() {
-  : > log
-  "$PROGRAM" drop out --settle 100ms 2>> log &
-  differ=$!
-  logged 'info: watching'
-}
-
 mkdir drop
-trap 'kill $differ 2> /dev/null || true' EXIT
-start
+start 100ms
 
 # A file may be written in place, renamed into place or linked into place.
 printf 'key,amount\nA,1\nB,2\n' > drop/rent.r1.csv
@@ -41,7 +21,7 @@ kill -KILL $differ
 wait $differ || true
 (printf 'key,amount\nA,5\nC,1'; wait_for test -e go; printf '00\n') > drop/rent.r4.csv &
 wait_for test -s drop/rent.r4.csv
-start
+start 100ms
 logged 'waiting for the sender to close the file file="rent.r4.csv"'
 touch go
 reported rent/0004-r4-accepted 'Total: 5.00 -> 105.00 (+100.00)'

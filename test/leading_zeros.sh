@@ -1,7 +1,6 @@
 #!/bin/sh
-# Runs a large batch whose keys lose their zeros through the built program, $PROGRAM. It runs in an
-# empty folder.
-set -eu
+# Runs a large batch whose keys lose their leading zeros through the built program, $PROGRAM.
+. "$(dirname "$0")/helpers.sh"
 payments=${PAYMENTS:-200000}
 
 mkdir drop
@@ -15,15 +14,7 @@ awk -v n="$payments" 'BEGIN {
   }
 }'
 
-"$PROGRAM" drop out --settle 0s 2> log &
-differ=$!
-trap 'kill $differ 2> /dev/null || true' EXIT
-for _ in $(seq 1200); do
-  if grep -q 'revision=3' log; then break; fi
-  sleep 0.1
-done
-cat log
-grep VmHWM "/proc/$differ/status"
+run_large_batch 3
 
 grep -qF "0 added, 0 removed, 1 amended, $((payments - 1)) unchanged, total +1.00" log
 test "$(grep -c '^  [1-9]' out/big/0002-r2-accepted/report.txt)" = "$payments"
