@@ -1,8 +1,10 @@
 # batchdiff
 
-Watches a drop folder for revisions of payment batches. It compares each one with the batch's last
-accepted revision, and reports every payment as added, removed, amended or unchanged. A revision
-that repeats a key is rejected in full. It runs on Linux.
+A business unit often sends a corrected revision of a payment batch, and the treasury team needs to
+know exactly what changed before anything is paid. The differ watches a drop folder for those
+revisions. It compares each one with the batch's last accepted revision, which is called the
+baseline, and reports every payment as added, removed, amended or unchanged. A revision that repeats
+a key is rejected in full. It runs on Linux.
 
 ## Running it
 Build it with `stet build`, which writes tmp/main. Give it the drop folder and a folder for reports:
@@ -11,11 +13,13 @@ Build it with `stet build`, which writes tmp/main. Give it the drop folder and a
     tmp/main drop reports &
     printf 'key,amount,payee\nP1,100,Acme\nP2,20.50,Bolt\nP3,7,Cole\n' > drop/rent.r1.csv
     printf 'key,amount,payee\nP1,100,Acme\nP2,19,Bolt Ltd\nP4,40,Dunn\n' > drop/rent.r2.csv
+    printf 'key,amount,payee\nP1,100,Acme\nP2,ten,Bolt Ltd\nP1,40,Dunn\n' > drop/rent.r3.csv
     sleep 3
     cat reports/rent/0002-r2-accepted/report.txt
+    cat reports/rent/0003-r3-rejected/report.txt
     kill $!
 
-The report is:
+Revision 1 has no baseline, so all its payments are added. Revision 2 is compared with it:
 
     Batch rent, revision 2: accepted
     Compared with: revision 1 (0001-r1-accepted)
@@ -37,74 +41,111 @@ The report is:
     Unchanged: 1 payment (0.00)
       P1  100.00
 
-- **A revision** is a UTF-8 CSV file named `BATCH.rN.csv`. It has the columns `key` and `amount`,
-  and any others. It's read once it has been closed and left alone for two seconds, or for the time
-  that `--settle` gives, apart from the limits under "When a file is finished". The safest way to
-  send one is under a name that starts with a dot, and then to close and rename it. The drop folder
-  is never changed.
-- **Give each correction a higher number.** A file with the same bytes as when its name was last
-  handled gets no report and no line in the log, so sending r1 again doesn't undo r2. If r2 and r02
-  land together, or while the differ is stopped, r2 is handled last, whichever is newer. A file
-  that's hard-linked into the drop folder, and then rewritten by its other name, goes unnoticed
-  until a restart.
-- **It has to end with a line break,** LF or CR LF, or it's rejected, since it may be cut off. A cut
-  exactly between two rows can't be seen: that file is accepted, and the rows after the cut show as
-  removed.
-- **A file with a zero byte is rejected,** since a broken transfer may have left it there. Other
-  damage isn't seen if the file is still valid.
-- **A quote opens a cell that runs to the next quote,** even on a later line. So two ditto marks
-  (`"`) swallow the rows between them, and any key that's repeated there, with no warning.
-- **Leading zeros don't count in a key made only of the digits 0 to 9,** so 000101 and 101 are one
-  key, but P007 isn't P7. A file that has both 007 and 7 repeats a key, and is rejected.
-- **A batch may mix currencies,** in a column named `currency`. If any row has one, every row needs
-  a code of three letters. Each currency then has its own total, as in
-  `Total JPY: 150000 -> 140000 (-10000)`, and nothing is converted. Amounts are read and shown with
-  their currency's decimals, such as none for JPY, two for EUR and three for KWD.
-- **Three mistakes with currencies get no warning.** If the column has another name, such as
-  `Currency Code`, or has an invisible character in its name, euros and yen are added into one
-  total. A mistyped code, such as EUT, is a currency of its own. And 12.500 KWD is always twelve and
-  a half, even if its sender meant 12500.
+Revision 3 is rejected, so revision 2 stays the baseline:
+
+    Batch rent, revision 3: rejected
+    The baseline stays: revision 2 (0002-r2-accepted)
+
+    Problems:
+      key P1 is repeated, on lines 2, 4
+      line 3 has "ten" where an amount such as 1250.00 belongs
+
+The log, on standard error, gives each revision's batch, verdict and reason:
+
+    warn: rejected batch="rent" revision=3 report="0003-r3-rejected" reason="key P1 is repeated, on lines 2, 4 (and 1 more problem)"
+
+## On your first day
+- **A revision is a UTF-8 CSV file named `BATCH.rN.csv`.** It has the columns `key` and `amount`,
+  and any others. It has to end with a line break, which is LF or CR LF.
+- **It's read once it has been closed and left alone for two seconds,** or for the time that
+  `--settle` gives, apart from the limits under "When a file is finished". The safest way to send
+  one is under a name that starts with a dot, and then to close and rename it. The differ never
+  changes the drop folder.
+- **Give each correction a higher number.** A revision whose number is below the baseline's is
+  rejected as late. A file with the same bytes as when its name was last handled gets no report and
+  no line in the log, so sending r1 again doesn't undo r2.
 - **Each revision gets a folder** under reports, whose name ends in `accepted` or `rejected`. It has
   report.txt, a copy of the file in revision.csv, and its checksum in revision.sha256. The last
-  accepted one is the baseline. To retire a batch, stop the differ, and remove the batch's files
-  from the drop folder and its whole folder of reports.
-- **Reports and copies don't keep a revision's permissions.** They get the differ's umask, so under
-  022 everyone can read them. Restrict the folder of reports if that matters.
-- **Stop the differ before you move or remove reports.** If it's comparing a revision just then, it
-  makes the folders again and saves that report alone, and the batch is then held as out of
-  sequence. If it's started with no folder of reports, it makes an empty one, and every batch starts
-  afresh with no warning. A service that restarts by itself would do that after a move.
-- **If the baseline's copy is edited,** its batch gets no more reports, and the log names the batch
-  and the folder each minute while a revision waits. Put the right bytes back, such as from the drop
-  folder, and the waiting revisions go ahead within a minute. `sha256sum -c revision.sha256` says
-  whether a copy is right.
-- **Two kinds of edit aren't caught.** One is a folder that's deliberately forged, checksum and all.
-  The other is in a folder with no checksum, because an earlier version of the differ wrote it or
-  someone removed that file. Such a baseline is taken as it stands, with the amounts it had then.
-- **Don't rename a report's folder,** or copy it beside the others. If a folder directly in a
-  batch's reports has a revision.csv, and a name that the differ doesn't give, the batch gets no
-  more reports. The log names the batch and the folder each minute while a revision waits. Give the
-  folder its name back, or move the copy away, and the waiting revisions go ahead within a minute.
-  Other files and folders there are ignored, so mark a report as paid by adding a file.
-- **Some renames aren't caught,** and can change the baseline with no warning:
-  - A folder gets another name that the differ could give, as from 0002-r2-accepted to
-    0002-r2-rejected.
-  - The newest folder is moved elsewhere, even into a subfolder, or is renamed and loses its
-    revision.csv. That's the same as taking its revision back.
-  - The batch's own folder is renamed, as from rent to `rent paid`. The batch then starts afresh.
-- **The log,** on standard error, gives each revision's batch, verdict and reason.
-- **It can be stopped at any time,** and catches up when it's started again. It exits with 1 if it
-  can't start or can no longer watch the drop folder, or within a minute if either folder is
-  removed, moved or replaced. It exits with 2 for a wrong command line.
-- **A restart looks at every file in the drop folder,** and new revisions can wait behind those.
-  That takes about a minute for 9,000 revisions of one batch.
+  accepted one is the baseline.
+- **Don't rename those folders, or edit their copies.** To mark a report as paid, add a file.
+- **If a report doesn't appear, read the log,** and see "Held batches" and "When a file is finished"
+  below.
 
-Revisions are held in memory. Comparing two of a million payments each, with five columns, takes a
-few seconds and about 1.9 GB. A file that needs more than the machine has is named in the log, and
-other batches go on. If other programs share the machine, set a lower limit, as in `STET_MEMORY=4G`,
-or Linux may kill the differ first.
+The sections below give the details and the limits by subject, and NOTES.md has the finer rules.
 
-NOTES.md has the finer rules and limits.
+## What a revision holds
+### Keys
+Leading zeros don't count in a key made only of the digits 0 to 9, so 000101 and 101 are one key,
+but P007 isn't P7. A file that has both 007 and 7 repeats a key, and is rejected.
+
+### Currencies
+A batch may mix currencies, in a column named `currency`. If any row has one, every row needs a code
+of three letters. Each currency then has its own total, as in
+`Total JPY: 150000 -> 140000 (-10000)`, and nothing is converted. Amounts are read and shown with
+their currency's decimals, such as none for JPY, two for EUR and three for KWD.
+
+Three mistakes get no warning:
+- If the column has another name, such as `Currency Code`, or has an invisible character in its
+  name, euros and yen are added into one total.
+- A mistyped code, such as EUT, is a currency of its own.
+- 12.500 KWD is always twelve and a half, even if its sender meant 12500.
+
+### Damaged files
+A file is rejected if it doesn't end with a line break, or if it has a zero byte, since a broken
+transfer leaves those signs. Other damage isn't seen if the file is still valid:
+- A file that's cut exactly between two rows is accepted, and the rows after the cut show as
+  removed.
+- A quote opens a cell that runs to the next quote, even on a later line. So two ditto marks (`"`)
+  swallow the rows between them, and any key that's repeated there, with no warning.
+
+## The folder of reports
+**Stop the differ before you move or remove reports.** If it's comparing a revision just then, it
+makes the folders again and saves that report alone, and the batch is then held as out of sequence.
+If it's started with no folder of reports, it makes an empty one, and every batch starts afresh with
+no warning. A service that restarts by itself would do that after a move.
+
+Reports and copies don't keep a revision's permissions. They get the differ's umask, so under 022
+everyone can read them. Restrict the folder of reports if that matters.
+
+### Held batches
+An edited baseline or a renamed folder holds its batch, which gets no more reports while other
+batches go on. The log names the batch and the folder each minute while a revision waits. Once
+you've mended it, the waiting revisions go ahead within a minute.
+- **If the baseline's copy was edited,** put the right bytes back, such as from the drop folder.
+  `sha256sum -c revision.sha256` says whether a copy is right.
+- **If a report's folder was renamed, or copied beside the others,** give it its name back, or move
+  the copy away. Any folder directly in a batch's reports holds the batch if it has a revision.csv,
+  and a name that the differ doesn't give. Other files and folders there are ignored.
+
+### Changes that aren't caught
+These can change the baseline with no warning:
+- A folder is deliberately forged, checksum and all.
+- The copy is edited in a folder with no checksum, because an earlier version of the differ wrote it
+  or someone removed that file. Such a baseline is taken as it stands, with the amounts it had then.
+- A folder gets another name that the differ could give, as from 0002-r2-accepted to
+  0002-r2-rejected.
+- The newest folder is moved elsewhere, even into a subfolder, or is renamed and loses its
+  revision.csv. That's the same as taking its revision back.
+- The batch's own folder is renamed, as from rent to `rent paid`. The batch then starts afresh.
+
+### Taking back a revision
+If rent.r22.csv was sent in mistake for r2 and accepted, r2 to r21 would be rejected as late. To
+take it back:
+
+1. Stop the differ.
+2. In the drop folder, rename rent.r22.csv to rent.r2.csv, or remove it. If it stays, it's accepted
+   again.
+3. In reports/rent, remove its folder, such as 0002-r22-accepted, and every folder with a higher
+   number at the front. Leave no gap, and rename none. To keep their reports, move them out of
+   reports/rent, or into a subfolder there.
+4. Start the differ. The last accepted folder that's left is the baseline. Each file in the drop
+   folder whose report was removed is handled again, in the order of their numbers. So if r3 is
+   there, have r2 there too before you start, or r2 will be late.
+
+The differ can't tell this from a newest folder that's removed by accident, and logs neither.
+
+### Retiring a batch
+Stop the differ, and remove the batch's files from the drop folder and its whole folder of reports.
 
 ## When a file is finished
 Linux tells root and a file's owner whether the file is open, if it's on a local disk. Otherwise, as
@@ -141,21 +182,22 @@ accepted meanwhile, this one is rejected as late, unless you first take that one
 A unit avoids all of these by closing a file under a name that starts with a dot, and only then
 renaming it.
 
-## Taking back a revision
-If rent.r22.csv was sent in mistake for r2 and accepted, r2 to r21 would be rejected as late. To
-take it back:
+A file that's hard-linked into the drop folder, and then rewritten by its other name, goes unnoticed
+until a restart.
 
-1. Stop the differ.
-2. In the drop folder, rename rent.r22.csv to rent.r2.csv, or remove it. If it stays, it's accepted
-   again.
-3. In reports/rent, remove its folder, such as 0002-r22-accepted, and every folder with a higher
-   number at the front. Leave no gap, and rename none. To keep their reports, move them out of
-   reports/rent, or into a subfolder there.
-4. Start the differ. The last accepted folder that's left is the baseline. Each file in the drop
-   folder whose report was removed is handled again, in the order of their numbers. So if r3 is
-   there, have r2 there too before you start, or r2 will be late.
+## Stopping, restarting and memory
+The differ can be stopped at any time, and catches up when it's started again. A restart looks at
+every file in the drop folder, and new revisions can wait behind those. That takes about a minute
+for 9,000 revisions of one batch. If r2 and r02 land while it's stopped, or land together, r2 is
+handled last, whichever is newer.
 
-The differ can't tell this from a newest folder that's removed by accident, and logs neither.
+It exits with 1 if it can't start or can no longer watch the drop folder, or within a minute if
+either folder is removed, moved or replaced. It exits with 2 for a wrong command line.
+
+Revisions are held in memory. Comparing two of a million payments each, with five columns, takes a
+few seconds and about 1.9 GB. A file that needs more than the machine has is named in the log, and
+other batches go on. If other programs share the machine, set a lower limit, as in `STET_MEMORY=4G`,
+or Linux may kill the differ first.
 
 ## What's proved
 The proofs cover what the differ works out about a revision, and how it saves that. **The text of
@@ -228,3 +270,20 @@ The tests include these:
 
 At run time it checks that a batch's folders have no gap, and that the baseline's copy matches its
 checksum and is a valid batch.
+
+## Where the tests are
+`stet prove` proves the claims, and `stet test --scripts` runs the tests and the scripts. The tests
+of src/NAME.stet are in src/NAME.tests, along with those that follow its subject all the way to a
+report, as in keys.tests, currency.tests, money.tests and transfer.tests. A subject that spans
+several modules has a file of its own:
+
+| File in src/ | Subject |
+|-|-|
+| drop_folder.tests | Which files get a report, and in what order |
+| upload_races.tests | Uploads that begin while their file is being read |
+| held_batches.tests | Edited copies, and renamed or unreadable folders |
+| old_baselines.tests | Baselines that an earlier version accepted |
+| recovery.tests | Restarts, full disks and power cuts |
+| drawn_histories.tests | Whole histories, compared with the model |
+
+The helpers that they share are in the files named `*_helpers.tests`, and in test/helpers.sh.
