@@ -1,6 +1,6 @@
 // A model of a revision's file and of the report on it, for the tests that draw them. It's written
-// from SPEC.md and NOTES.md, and shares nothing with the code. It has few keys and values, so that
-// revisions overlap.
+// from SPEC.md, README.md and NOTES.md, and shares nothing with the code. It has few keys and
+// values, so that revisions overlap.
 
 // A report lists keys in the order of the bytes of their `text`, after any zeros that a number has.
 pub table Key | sent: Str | text: Str | shown: Str | is_number: Bool {

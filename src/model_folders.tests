@@ -1,5 +1,5 @@
-// A model of the drop folder and the folder of reports. It's written from SPEC.md and NOTES.md, and
-// remembers each batch's baseline, where the differ has to find it on the disk.
+// A model of the drop folder and the folder of reports. It's written from SPEC.md, README.md and
+// NOTES.md, and remembers each batch's baseline, where the differ has to find it on the disk.
 import codec
 import sha256
 import ./model { Edit, Key, Sheet, Slot }
