@@ -47,11 +47,7 @@ pub fn Diff.unchanged_effect(self) -> Totals {
   claim every currency: Currency { result.sum_in(currency) == 0 }
 
   var effect = Totals()
-  for _, kept in @unchanged {
-    invariant every currency: Currency { effect.sum_in(currency) == 0 }
-
-    effect.add(kept.money.currency, 0)
-  }
+  for _, kept in @unchanged { effect.add(kept.money.currency, 0) }
 
   effect
 }

@@ -103,7 +103,7 @@ fn read_csv(text: Str) -> List<Row> {
 
     spec records = records + [reader.row]
 
-    // Below the header, even a blank row has to be as wide as it, unless it's a line of spaces.
+    // Even a blank row has to be as wide as the header above it, unless it's a line of spaces.
     is_misfit = not names.is_empty() and reader.row.size != names.size
     if is_blank(reader.row) and (not is_misfit or lines.has_only_spaces(reader.line)) { continue }
     if is_misfit {
